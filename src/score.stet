@@ -1,0 +1,29 @@
+// The music to be played, whichever format it came from.
+import ./phase
+import ./pitch { Pitch, rate_of }
+import ./ticks { Tick, ticks_per_second }
+
+// An amplitude, on MIDI's scale of velocities.
+pub type Loudness = Int where 1 <= it <= 127
+
+pub table Dynamic | loudness: Loudness {
+  pp              | 32
+  p               | 48
+  mp              | 64
+  mf              | 80
+  f               | 96
+  ff              | 112
+}
+
+// A note sounds from its start up to, but not including, its end.
+pub data Note { start: Tick, end: Tick, pitch: Pitch, loudness: Loudness } where start < end
+
+pub fn Note.is_long(self) -> Bool { @end - @start >= ticks_per_second / 2 }
+
+// How far a head travels to play this note.
+pub fn Note.steps(self) -> Size { phase.steps_in(@end - @start, rate_of(@pitch)) }
+
+pub data Score {
+  notes: List<Note>,  // In any order.
+  end: Tick,          // This takes in any closing rest.
+} where every note in notes { note.end <= end }
