@@ -1,5 +1,4 @@
-// A head on its track. Only this module can move one, so the claim on Head covers the whole
-// program.
+// A head on its track. Only this module can move one, so the claim on Head holds everywhere.
 
 must not panic
 
@@ -32,6 +31,10 @@ pub fn Head.turned(self) -> Head {
   claim result.position == @position and result.room() == @travel - @room()
 
   Head { ..self, heading: if @heading is :outward { :homeward } else { :outward } }
+}
+
+pub fn Head.turned_if(self, turns: Bool) -> Head {
+  if turns { @turned() } else { self }
 }
 
 // Takes one step. A head that's facing the end of its track reverses first.

@@ -1,0 +1,70 @@
+// What each motor is to do, and when. Whatever the planner decides has to get past these claims.
+import ./player { Player }
+import ./score { Note }
+import ./shelf { Motor }
+
+// One run of one motor.
+pub data Cue {
+  motor: Size,
+  note: Note,
+  turns: Bool,  // Whether the head turns round before its first step.
+}
+
+pub type Schedule {
+  pub readonly players: List<Player>,  // As they'll be after the last cue.
+  pub readonly cues: List<Cue>,
+}
+  claim every cue in @cues {
+    cue.motor < @players.size and cue.note.end <= @players[cue.motor].free_at
+  }
+
+  // No motor is given a pitch outside its range.
+  claim every cue in @cues {
+    @players[cue.motor].range.low <= cue.note.pitch <= @players[cue.motor].range.high
+  }
+
+  // Each motor plays at most one note at a time.
+  claim every at, later in @cues {
+    every earlier in @cues[..at] {
+      if earlier.motor == later.motor { earlier.note.end <= later.note.start }
+    }
+  }
+
+pub fn Schedule.new(motors: [Motor]) -> Schedule {
+  claim result.players.size == motors.size
+  claim every at, motor in motors { result.players[at].range == motor.range }
+
+  Schedule { players: motors.map(motor => Player(motor)), cues: [] }
+}
+
+// Whether the motor is free and in range and, for a long note, no other such motor fits it better.
+pub spec fn may_play(players: [Player], motor: Int, note: Note) -> Bool {
+  0 <= motor < players.size and players[motor].can_take(note) and every rival in players {
+    if note.is_long() and rival.can_take(note) {
+      Int(players[motor].fit(note)) <= Int(rival.fit(note))
+    }
+  }
+}
+
+pub fn Schedule.play(edit self, motor: Size, note: Note) {
+  proved require may_play(@players, motor, note)
+  claim @cues == old @cues + [Cue { motor, note, turns: (old @players)[motor].should_turn(note) }]
+
+  // No click breaks a long note that any free motor had the room for, in either direction.
+  claim every rival in old @players {
+    if note.is_long()
+        and rival.can_take(note)
+        and note.steps() <= max(rival.head.position, rival.head.travel - rival.head.position) {
+      (@players[motor].head.position - (old @players)[motor].head.position).abs() == note.steps()
+    }
+  }
+
+  @add(Cue { motor, note, turns: @players[motor].should_turn(note) })
+}
+
+fn Schedule.add(edit self, cue: Cue) {
+  proved require cue.motor < @players.size and @players[cue.motor].can_take(cue.note)
+
+  @players[cue.motor].perform(cue.note, cue.turns)
+  @cues.push(cue)
+}
