@@ -26,12 +26,13 @@ const rates = equal_temperament()
 
 pub fn rate_of(pitch: Pitch) -> Rate { rates[pitch] }
 
+// Rates are rounded down, or a second of A4 would squeeze in a 441st step.
 fn equal_temperament() -> [Rate; 128] {
   var tuning: [Rate; 128] = [1; 128]
   for pitch in 0..128 {
     hertz = 440.0 * F64(2).pow(F64(pitch - 69) / 12.0)
     rate = hertz * F64(full_turn) / F64(ticks_per_second)
-    tuning[pitch] = rate.round().to_int() else panic("every rate is finite")
+    tuning[pitch] = rate.floor().to_int() else panic("every rate is finite")
   }
 
   tuning

@@ -2,7 +2,7 @@
 import ./head { Head, Travel }
 import ./pitch { Pitch, Range }
 import ./player { Player }
-import ./score { Note }
+import ./score { Dynamic, Note }
 import ./shelf { Motor }
 
 // Times are in milliseconds. The default pitch is A2, which takes 110 steps a second.
@@ -18,3 +18,27 @@ pub fn motor_of(travel: Travel, high: Pitch = 127) -> Motor {
 pub fn player_at(steps: Size, travel: Travel, high: Pitch = 127) -> Player {
   Player { ..Player(motor_of(travel, high)), head: Head(travel).after(steps) }
 }
+
+// Generated concerts. The numbers are small, so that notes often collide and tracks run out.
+type Small = Int where 0 <= it < 12
+
+pub data MotorSketch { low: Small, span: Small, travel: Small }
+pub data NoteSketch { start: Small, length: Small, pitch: Small, dynamic: Dynamic }
+pub data Concert { shelf: List<MotorSketch>, score: List<NoteSketch> }
+
+pub fn Concert.motors(self) -> List<Motor> {
+  @shelf.map(sketch => Motor {
+    ..motor_of(1 + 3 * sketch.travel * sketch.travel),
+    range: Range { low: 30 + sketch.low, high: 45 + 2 * sketch.span },
+  })
+}
+
+pub fn Concert.notes(self) -> List<Note> {
+  @score.map(sketch => Note {
+    ..note_at(125 * sketch.start, 125 * (sketch.start + sketch.length + 1), 36 + 2 * sketch.pitch),
+    loudness: sketch.dynamic.loudness,
+  })
+}
+
+// No note of a generated concert goes on past this tick.
+pub const concert_end = 3 * 48_000

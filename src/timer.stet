@@ -1,0 +1,100 @@
+// The one loop that drives every motor. Most ticks carry on no accumulator, so it leaps from each
+// carry to the next. The tests have the plain loop that visits every tick.
+import ./head { Head }
+import ./phase { Accumulator }
+import ./pitch { rate_of }
+import ./schedule { Cue }
+import ./shelf { Motor }
+import ./ticks { Tick }
+
+// A step is timed to this fraction of a tick. Timed to whole ticks, high notes would sound rough.
+pub const tick_parts = 16
+
+pub data Step {
+  cue: Cue,
+  tick: Tick,
+  lateness: Int,  // How many parts of a tick earlier it was really due.
+  position: Int,  // Where it left the head.
+  reversed: Bool,
+}
+
+type Run { cue: Cue, accumulator: Accumulator }
+type Drive { head: Head, run: Run? }
+
+const not_due = u32.max_value()
+
+pub type Timer {
+  waiting: [Cue],
+  drives: List<Drive>,
+  due: List<u32>,  // The tick of each drive's next step, kept apart to be scanned as vectors.
+}
+
+// The cues have to be in order of their starts.
+pub fn Timer.new(motors: [Motor], cues: [Cue]) -> Timer {
+  require every at in 1..cues.size { cues[at - 1].note.start <= cues[at].note.start }
+
+  Timer {
+    waiting: cues,
+    drives: motors.map(motor => Drive { head: Head(motor.travel), run: none }),
+    due: List.filled(motors.size, not_due),
+  }
+}
+
+// Takes every step that's due before that tick, in order of time and then of motor.
+pub fn Timer.run(edit self, until: Int, on_step: fn(Step)) {
+  loop {
+    next_step = earliest(@due)
+    if @waiting.first() is some(cue) and cue.note.start <= next_step {
+      @start(cue)
+      @waiting = @waiting[1..]
+    } else if next_step < until {
+      on_step(@step(@due.find(next_step) else panic("the earliest tick is one of them")))
+    } else {
+      return
+    }
+  }
+}
+
+simd fn earliest(due: [u32]) -> u32 {
+  var first = not_due
+  for tick in due { first = min(first, tick) }
+  first
+}
+
+fn Timer.start(edit self, cue: Cue) {
+  require @drives[cue.motor].run is none
+
+  @drives[cue.motor].run = Run { cue, accumulator: Accumulator(rate_of(cue.note.pitch)) }
+  @due[cue.motor] = u32(cue.note.start)
+}
+
+fn Timer.step(edit self, motor: Size) -> Step {
+  claim never allocates
+
+  // The step that's heard and charted is a single one, and is on the track.
+  claim 0 <= result.position <= (old @drives)[motor].head.travel
+  claim (result.position - (old @drives)[motor].head.position).abs() == 1
+
+  now = Int(@due[motor])
+  edit drive = @drives[motor]
+  edit run = drive.run else panic("only a running drive is due")
+  cue = run.cue
+  heading = drive.head.heading
+  drive.head = drive.head.turned_if(cue.turns and now == cue.note.start).stepped()
+  lateness = run.accumulator.lateness(tick_parts)
+  next = now + run.accumulator.run_to_carry()
+  if next < cue.note.end {
+    @due[motor] = u32(next)
+  } else {
+    @due[motor] = not_due
+    drive.run = none
+  }
+
+  Step {
+    cue,
+    tick: now,
+    lateness,
+    position: drive.head.position,
+    reversed: drive.head.heading != heading,
+  }
+}
