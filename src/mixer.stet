@@ -1,0 +1,116 @@
+// Turns steps into 16-bit stereo samples, a block at a time.
+import ./score { Note }
+import ./shelf { Kind, Motor }
+import ./ticks { ticks_per_second }
+import ./timbre { click_ticks }
+import ./timer { Step, tick_parts }
+
+pub const block_ticks = 4096
+pub const bytes_per_tick = 4
+
+const step_level: F32 = 0.35
+const click_level: F32 = 0.7
+const accent_ticks = ticks_per_second / 16
+const release_ticks = ticks_per_second / 50
+
+data Stereo { left: F32, right: F32 }
+
+fn Stereo.scaled(self, gain: F32) -> Stereo { Stereo { left: @left * gain, right: @right * gain } }
+
+type Sounds { steps: List<List<F32>>, click: List<F32> }
+type Channel { kind: Kind, pan: Stereo, click_gain: F32 }
+
+pub type Mixer {
+  sounds: List<Sounds>,     // One for each kind.
+  channels: List<Channel>,  // One for each motor.
+  start: Int = 0,           // The block's first tick.
+
+  // The block, and then what rings on past its end.
+  left: List<F32> = List.filled(block_ticks + click_ticks, F32(0)),
+  right: List<F32> = List.filled(block_ticks + click_ticks, F32(0)),
+}
+
+// The motors stand from left to right, in their order on the shelf.
+pub fn Mixer.new(motors: [Motor]) -> Mixer {
+  sounds = Kind.all.map(kind => Sounds {
+    steps: List.filled_by(tick_parts, lateness => timbre.step_sound(kind, lateness)),
+    click: timbre.click_sound(kind),
+  })
+
+  channels = List.filled_by(motors.size, at => {
+    place = 0.15 + 0.7 * (F32(at) + 0.5) / F32(motors.size)
+    Channel {
+      kind: motors[at].kind,
+      pan: Stereo { left: (1.0 - place).sqrt(), right: place.sqrt() },
+      click_gain: click_level * F32(motors[at].click) / 100.0,
+    }
+  })
+
+  Mixer { sounds, channels }
+}
+
+// The step has to be inside the current block.
+pub fn Mixer.add(edit self, step: Step) {
+  channel = @channels[step.cue.motor]
+  sounds = @sounds[Int(channel.kind)]
+  at = step.tick - @start
+  gain = channel.pan.scaled(step_gain(step.cue.note, step.tick))
+  overlay(sounds.steps[step.lateness], gain, edit @left[at..], edit @right[at..])
+  if step.reversed {
+    overlay(
+      sounds.click,
+      channel.pan.scaled(channel.click_gain),
+      edit @left[at..],
+      edit @right[at..],
+    )
+  }
+}
+
+// Fills `samples` from the start of the block, and begins the next block where they end.
+pub fn Mixer.drain(edit self, edit samples: [u8]) {
+  count = samples.size / bytes_per_tick
+  encode(@left[..count], @right[..count], edit samples)
+  shift(edit @left, count)
+  shift(edit @right, count)
+  @start += count
+}
+
+// Higher notes have more steps, so each is softer.
+const pitch_gains: List<F32> = List.filled_by(128, pitch => F32(F64(2).pow(F64(57 - pitch) / 28.0)))
+
+// The accent and the release keep a repeated note from running into the one before.
+fn step_gain(note: Note, tick: Int) -> F32 {
+  accent = 1.0 + 0.4 * F32(max(note.start + accent_ticks - tick, 0)) / F32(accent_ticks)
+  release = F32(min(note.end - tick, release_ticks)) / F32(release_ticks)
+  step_level * pitch_gains[note.pitch] * F32(note.loudness) / 127.0 * accent * release
+}
+
+simd fn overlay(sound: [F32], gain: Stereo, edit left: [F32], edit right: [F32]) {
+  require sound.size <= left.size, sound.size <= right.size
+
+  for at, sample in sound {
+    left[at] += gain.left * sample
+    right[at] += gain.right * sample
+  }
+}
+
+fn shift(edit levels: [F32], count: Size) {
+  levels.copy_items(count, 0, click_ticks)
+  levels[click_ticks..].fill(0.0)
+}
+
+simd fn encode(left: [F32], right: [F32], edit samples: [u8]) {
+  require right.size == left.size, samples.size == bytes_per_tick * left.size
+
+  for at in 0..left.size {
+    samples.store_le32(
+      bytes_per_tick * at,
+      u32(to_sample(left[at])) | (u32(to_sample(right[at])) << 16),
+    )
+  }
+}
+
+// The curve leaves quiet levels alone, and rounds off loud ones so that they don't clip.
+inline fn to_sample(level: F32) -> u16 {
+  u16.wrap((32_000.0 * level / (1.0 + level * level).sqrt()).to_int_clamped(-32_767, 32_767))
+}
