@@ -2,14 +2,14 @@
 import ./score { Note }
 import ./shelf { Kind, Motor }
 import ./ticks { ticks_per_second }
-import ./timbre { click_ticks }
-import ./timer { Step, tick_parts }
+import ./timbre { Timbre, click_ticks }
+import ./timer { Step }
 
 pub const block_ticks = 4096
 pub const bytes_per_tick = 4
 
-const step_level: F32 = 0.35
-const click_level: F32 = 0.7
+const step_level: F32 = 0.13
+const click_level: F32 = 0.6
 const accent_ticks = ticks_per_second / 16
 const release_ticks = ticks_per_second / 50
 
@@ -17,11 +17,10 @@ data Stereo { left: F32, right: F32 }
 
 fn Stereo.scaled(self, gain: F32) -> Stereo { Stereo { left: @left * gain, right: @right * gain } }
 
-type Sounds { steps: List<List<F32>>, click: List<F32> }
 type Channel { kind: Kind, pan: Stereo, click_gain: F32 }
 
 pub type Mixer {
-  sounds: List<Sounds>,     // One for each kind.
+  timbres: List<Timbre>,    // One for each kind.
   channels: List<Channel>,  // One for each motor.
   start: Int = 0,           // The block's first tick.
 
@@ -32,11 +31,6 @@ pub type Mixer {
 
 // The motors stand from left to right, in their order on the shelf.
 pub fn Mixer.new(motors: [Motor]) -> Mixer {
-  sounds = Kind.all.map(kind => Sounds {
-    steps: List.filled_by(tick_parts, lateness => timbre.step_sound(kind, lateness)),
-    click: timbre.click_sound(kind),
-  })
-
   channels = List.filled_by(motors.size, at => {
     place = 0.15 + 0.7 * (F32(at) + 0.5) / F32(motors.size)
     Channel {
@@ -46,15 +40,15 @@ pub fn Mixer.new(motors: [Motor]) -> Mixer {
     }
   })
 
-  Mixer { sounds, channels }
+  Mixer { timbres: Kind.all.map(kind => Timbre(kind)), channels }
 }
 
 // The step has to be inside the current block.
 pub fn Mixer.add(edit self, step: Step) {
   channel = @channels[step.cue.motor]
-  sounds = @sounds[Int(channel.kind)]
+  sounds = @timbres[Int(channel.kind)]
   at = step.tick - @start
-  gain = channel.pan.scaled(step_gain(step.cue.note, step.tick))
+  gain = channel.pan.scaled(sounds.gains[step.cue.note.pitch] * envelope(step.cue.note, step.tick))
   overlay(sounds.steps[step.lateness], gain, edit @left[at..], edit @right[at..])
   if step.reversed {
     overlay(
@@ -75,14 +69,11 @@ pub fn Mixer.drain(edit self, edit samples: [u8]) {
   @start += count
 }
 
-// Higher notes have more steps, so each is softer.
-const pitch_gains: List<F32> = List.filled_by(128, pitch => F32(F64(2).pow(F64(57 - pitch) / 28.0)))
-
 // The accent and the release keep a repeated note from running into the one before.
-fn step_gain(note: Note, tick: Int) -> F32 {
+fn envelope(note: Note, tick: Int) -> F32 {
   accent = 1.0 + 0.4 * F32(max(note.start + accent_ticks - tick, 0)) / F32(accent_ticks)
   release = F32(min(note.end - tick, release_ticks)) / F32(release_ticks)
-  step_level * pitch_gains[note.pitch] * F32(note.loudness) / 127.0 * accent * release
+  step_level * F32(note.loudness) / 127.0 * accent * release
 }
 
 simd fn overlay(sound: [F32], gain: Stereo, edit left: [F32], edit right: [F32]) {

@@ -24,7 +24,10 @@ test "a reversal adds the motor's click, which may be silent" {
   expect heard(noisy, plain) == heard(silent, plain)
   expect heard(silent, reversing) == heard(silent, plain)
   expect heard(noisy, plain)[2 * timbre.step_ticks..].all(level => level == 0)
-  expect heard(noisy, reversing)[2 * timbre.step_ticks..].any(level => level > 1000)
+
+  // The click is still plain to hear after 4 ms.
+  (with_click, without) = (heard(noisy, reversing), heard(noisy, plain))
+  expect any at in 2 * 192..without.size { with_click[at] - without[at] > 1000 }
 }
 
 test "a sound rings on across the end of a block" {

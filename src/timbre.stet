@@ -1,11 +1,13 @@
 // The sound of one step, and of one reversal. Each is a knock that sets a few parts of the machine
 // ringing. A note is nothing but these knocks, at the rate of its pitch.
 import math { tau }
+import ./phase
+import ./pitch { Pitch, rate_of }
 import ./shelf { Kind }
 import ./ticks { ticks_per_second }
 import ./timer { tick_parts }
 
-pub const step_ticks = 192
+pub const step_ticks = 320
 pub const click_ticks = 1024
 
 // Each is a frequency in hertz and a level, with the lowest first. Larger machines ring lower.
@@ -16,14 +18,33 @@ table resonances(kind: Kind) -> [(F64, F64); 3] {
   :printer => [(260.0, 0.9), (720.0, 0.5), (2700.0, 0.4)]
 }
 
-// The step as it sounds when it was due that many parts of a tick before the first sample.
-pub fn step_sound(kind: Kind, lateness: Int) -> List<F32> {
-  knock(resonances(kind), step_ticks, F64(lateness) / F64(tick_parts))
+pub data Timbre {
+  steps: List<List<F32>>,  // One for each lateness.
+  click: List<F32>,
+  gains: List<F32>,  // One for each pitch. They make all pitches and kinds equally loud.
 }
 
-// A reversal takes up the slack in the gears, which is sharper than a step and rings for longer.
-pub fn click_sound(kind: Kind) -> List<F32> {
-  knock(resonances(kind).map(((hertz, level)) => (1.7 * hertz, level)), click_ticks, 0.0)
+pub fn Timbre.new(kind: Kind) -> Timbre {
+  tones = resonances(kind)
+  steps = List.filled_by(tick_parts, lateness => {
+    knock(tones, step_ticks, F64(lateness) / F64(tick_parts))
+  })
+
+  // A reversal takes up the slack in the gears, which is sharper than a step and rings for longer.
+  click = knock(tones.map(((hertz, level)) => (1.7 * hertz, level)), click_ticks, 0.0)
+  gains = List.filled_by(128, pitch => 1.0 / steady_level(steps, pitch))
+  Timbre { steps, click, gains }
+}
+
+// The root mean square of a held note, in which each step overlaps those before it.
+fn steady_level(steps: [List<F32>], pitch: Pitch) -> F32 {
+  period = phase.length_of(tick_parts, rate_of(pitch))  // This is in parts of a tick.
+  var cycle = List.filled(min(period, step_ticks * tick_parts), F32(0))
+  for lateness, sound in steps {
+    for tick, sample in sound { cycle[(tick * tick_parts + lateness) % period] += sample }
+  }
+
+  (cycle.sum(sample => sample * sample) / F32(period)).sqrt()
 }
 
 fn knock(tones: [(F64, F64)], length: Size, head_start: F64) -> List<F32> {
@@ -43,8 +64,8 @@ fn knock(tones: [(F64, F64)], length: Size, head_start: F64) -> List<F32> {
 }
 
 test "every knock is centered, and dies away before it ends" {
-  kind = each(Kind.all)
-  for sound in [step_sound(kind, 0), step_sound(kind, tick_parts - 1), click_sound(kind)] {
+  timbre = Timbre(each(Kind.all))
+  for sound in timbre.steps + [timbre.click] {
     expect sound.sum().abs() < 0.001
     expect sound.any(sample => sample > 0.5)
     expect sound.last_items(4).all(sample => sample.abs() < 0.01)
