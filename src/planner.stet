@@ -1,10 +1,21 @@
 // Turns a score into cues for the motors.
 import ./lookahead
 import ./schedule { Schedule }
-import ./score { Note }
+import ./score { Note, is_loud }
+import ./seeking { Cover }
 import ./shelf { Motor }
+import ./ticks { Tick, max_tick }
 
-pub data Plan { schedule: Schedule, left_out: List<Note> = [] }
+pub data Passage { start: Tick, end: Tick }
+
+pub type Plan {
+  pub readonly schedule: Schedule,
+  pub readonly left_out: List<Note> = [],
+  pub readonly loud_passages: List<Passage> = [],
+  now: Tick = 0,              // How far the planning has got.
+  sounding: List<Note> = [],  // The notes that are being played then.
+}
+  claim every note in @sounding { note.start <= @now < note.end }
 
 pub fn plan(motors: [Motor], notes: [Note]) -> Plan {
   // Every note is either scheduled just as it was written, or listed as left out, exactly once.
@@ -20,24 +31,64 @@ pub fn plan(motors: [Motor], notes: [Note]) -> Plan {
       planned.mentions(written) == queue[..at].count(done => done == written)
     }
 
+    planned.advance(note.start, queue[at..])
     planned.assign(note, lookahead.window(queue[at + 1..], note.start))
   }
 
+  planned.advance(max_tick, [])
   planned
 }
 
 spec fn Plan.mentions(self, written: Note) -> Int {
-  @left_out.count(note => note == written) + @schedule.cues.count(cue => cue.note == written)
+  @left_out.count(note => note == written) + @schedule.times_played(written)
+}
+
+// Lets time pass up to the next note, and repositions heads wherever it's loud.
+fn Plan.advance(edit self, until: Tick, remaining: [Note]) {
+  proved require @now <= until
+  claim @now == until
+  claim every written: Note { @mentions(written) == (old self).mentions(written) }
+
+  // No seek is still going when the next note is due.
+  claim @schedule.keeps_free(old @schedule, until)
+
+  while @now < until {
+    invariant @now <= until and @schedule.keeps_free(old @schedule, until)
+    invariant every written: Note { @mentions(written) == (old self).mentions(written) }
+
+    end = min(until, @sounding.map(note => note.end).min() else until)
+    if is_loud(@sounding) {
+      cover = Cover { start: @now, end, sounding: @sounding }
+      seeking.reposition(edit @schedule, cover, lookahead.window(remaining, @now))
+      extend_passages(edit @loud_passages, Passage { start: @now, end })
+    }
+
+    @sounding.retain(note => note.end > end)
+    @now = end
+  }
+}
+
+fn extend_passages(edit passages: List<Passage>, next: Passage) {
+  if edit passages.last() is some(last) and last.end == next.start {
+    last.end = next.end
+  } else {
+    passages.push(next)
+  }
 }
 
 fn Plan.assign(edit self, note: Note, upcoming: [Note]) {
+  proved require note.start == @now
+
   // A note is left out only if no free motor reaches it.
   claim if (old @schedule.players).any(player => player.can_take(note)) {
     @left_out == old @left_out
   }
 
   match lookahead.choose_motor(@schedule.players, note, upcoming) {
-    some(motor) => @schedule.play(motor, note)
+    some(motor) => {
+      @schedule.play(motor, note)
+      @sounding.push(note)
+    }
     none => @left_out.push(note)
   }
 }

@@ -1,13 +1,17 @@
 // What each motor is to do, and when. Whatever the planner decides has to get past these claims.
 import ./player { Player }
-import ./score { Note }
+import ./score { Note, is_loud }
 import ./shelf { Motor }
+
+// A motor runs either to play a note of the score, or to reposition its head.
+pub type Purpose = play | seek
 
 // One run of one motor.
 pub data Cue {
   motor: Size,
   note: Note,
   turns: Bool,  // Whether the head turns round before its first step.
+  purpose: Purpose = :play,
 }
 
 pub type Schedule {
@@ -62,9 +66,33 @@ pub fn Schedule.play(edit self, motor: Size, note: Note) {
   @add(Cue { motor, note, turns: @players[motor].should_turn(note) })
 }
 
+pub fn Schedule.seek(edit self, cue: Cue, sounding: ProofOnly<[Note]>) {
+  proved require cue.purpose is :seek
+  proved require cue.motor < @players.size and @players[cue.motor].can_take(cue.note)
+
+  // Loud music covers the seek from beginning to end.
+  proved require is_loud(sounding)
+  proved require every note in sounding {
+    note.start <= cue.note.start and cue.note.end <= note.end
+  }
+
+  @add(cue)
+}
+
 fn Schedule.add(edit self, cue: Cue) {
   proved require cue.motor < @players.size and @players[cue.motor].can_take(cue.note)
 
   @players[cue.motor].perform(cue.note, cue.turns)
   @cues.push(cue)
+}
+
+pub spec fn Schedule.times_played(self, note: Note) -> Int {
+  @cues.count(cue => cue.purpose is :play and cue.note == note)
+}
+
+// Whether every motor that was going to be free at that tick still is.
+pub spec fn Schedule.keeps_free(self, before: Schedule, tick: Int) -> Bool {
+  @players.size == before.players.size and every motor, player in @players {
+    player.free_at <= max(before.players[motor].free_at, tick)
+  }
 }

@@ -23,6 +23,11 @@ pub fn Note.is_long(self) -> Bool { @end - @start >= ticks_per_second / 2 }
 // How far a head travels to play this note.
 pub fn Note.steps(self) -> Size { phase.steps_in(@end - @start, rate_of(@pitch)) }
 
+// Whether these notes together have the power of a fortissimo one.
+pub fn is_loud(sounding: [Note]) -> Bool {
+  sounding.sum(note => note.loudness * note.loudness) >= Dynamic.ff.loudness * Dynamic.ff.loudness
+}
+
 pub data Score {
   notes: List<Note>,  // In any order.
   end: Tick,          // This takes in any closing rest.

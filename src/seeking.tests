@@ -1,0 +1,39 @@
+import ./notation
+import ./planner
+import ./shelf
+
+// What a bass motor does, while a treble motor covers for it or doesn't.
+fn bass_cues(text: Str) -> List<Cue> {
+  motors = shelf.parse("bass floppy C1 A4 200 30\ntreble scanner C5 C7 99999 30")
+  plan = planner.plan(motors, notation.parse("tempo 60\n{text}").notes)
+  plan.schedule.cues.filter(cue => cue.motor == 0)
+}
+
+fn bass_runs(text: Str) -> Text {
+  bass_cues(text)
+    .map(cue => "{if cue.turns { "turn " } else { "" }}{cue.purpose.name} {cue.note.steps()}")
+    .join(", ")
+}
+
+test "a loud passage wins back the track for a long note, and a quiet one doesn't" {
+  expect bass_runs("a: A2 r A2:3/2\nb: ff r E5") == "play 110, seek 91, play 165"
+  expect bass_runs("a: A2 r A2:3/2\nb: f r E5") == "play 110, play 165"
+}
+
+test "a head that's near home goes back only for a note that it can see coming" {
+  expect bass_runs("a: A2:1/2 r:2 A2:3/2\nb: ff E5") == "play 55, turn seek 56, play 165"
+  expect bass_runs("a: A2:1/2 r:3 A2:3/2\nb: ff E5") == "play 55, play 165"
+}
+
+test "a seek stops when the music does, and goes on with the next loud note" {
+  expect bass_runs("a: A2\nb: ff r A5:1/8 r:1 A5") == "play 110, seek 54, seek 37"
+}
+
+test "a seek gives way to a note" {
+  expect bass_runs("a: A2 r:1/8 A2\nb: ff A5:2") == "play 110, seek 54, play 14, seek 23"
+}
+
+test "a seek quietly doubles the note that covers it" {
+  seek = bass_cues("a: A2\nb: ff E6:2")[1]
+  expect pitch.name_of(seek.note.pitch) == "E4" and seek.note.loudness < 16
+}
