@@ -1,0 +1,105 @@
+// An audit of whole performances against the rules in NOTES.md. It goes by the steps that the timer
+// really took, and uses none of the planner's forecasts.
+import random
+import ./planner
+import ./samples { Concert }
+import ./score { Note }
+import ./shelf
+import ./timer { Step }
+
+type Witness { motor: Motor, cues: List<Cue>, steps: List<Step> = [] }
+
+fn audit(motors: [Motor], notes: [Note]) {
+  plan = planner.plan(motors, notes)
+  cues = plan.schedule.cues
+  var witnesses = List.filled_by(motors.size, at => {
+    Witness { motor: motors[at], cues: cues.filter(cue => cue.motor == at) }
+  })
+
+  var timer = Timer(motors, cues)
+  timer.run(ticks.max_tick, step => witnesses[step.cue.motor].steps.push(step))
+  for witness in witnesses { witness.check_motion() }
+
+  played = cues.filter(cue => cue.purpose is :play).map(cue => cue.note)
+  expect played.size + plan.left_out.size == notes.size
+  for note in plan.left_out {
+    expect not witnesses.any(witness => witness.was_free_for(note))
+  }
+
+  for cue in cues {
+    match cue.purpose {
+      :play => check_choice(witnesses, cue)
+      :seek => check_cover(played, cue.note)
+    }
+  }
+}
+
+fn Witness.check_motion(self) {
+  var position = 0, direction = 1
+  for step in @steps {
+    expect 0 <= step.position <= @motor.travel
+    if step.reversed { direction = -direction }
+    position += direction
+    expect step.position == position
+  }
+
+  for at, cue in @cues {
+    expect at == 0 or @cues[at - 1].note.end <= cue.note.start
+    expect @motor.range.low <= cue.note.pitch <= @motor.range.high
+    hertz = 27.5 * F64(2).pow(F64(cue.note.pitch - 21) / 12.0)
+    periods = hertz * F64(cue.note.end - cue.note.start) / 48_000.0
+    expect (F64(@steps_during(cue.note).size) - periods).abs() < 1.0
+  }
+}
+
+fn Witness.steps_before(self, tick: Int) -> [Step] {
+  @steps[..@steps.partition_point(step => step.tick < tick)]
+}
+
+fn Witness.steps_during(self, note: Note) -> [Step] {
+  @steps_before(note.end)[@steps_before(note.start).size..]
+}
+
+// Only another note of the score can excuse a motor. A seek can't.
+fn Witness.was_free_for(self, note: Note) -> Bool {
+  @motor.range.low <= note.pitch <= @motor.range.high
+    and not @cues.any(cue => cue.purpose is :play and cue.note.start <= note.start < cue.note.end)
+}
+
+fn check_choice(witnesses: [Witness], cue: Cue) {
+  if cue.note.end - cue.note.start < 24_000 { return }
+  steps = witnesses[cue.motor].steps_during(cue.note)
+  for rival in witnesses {
+    if not rival.was_free_for(cue.note) { continue }
+    history = rival.steps_before(cue.note.start)
+    position = history.last()?.position else 0
+    is_outward = history.count(step => step.reversed) % 2 == 0
+    ahead = if is_outward { rival.motor.travel - position } else { position }
+    if steps.size <= ahead { expect not steps.any(step => step.reversed) }
+    if steps.size <= rival.motor.travel - ahead { expect not steps[1..].any(step => step.reversed) }
+  }
+}
+
+// The music can only get softer when a note ends, so those are the times to look at.
+fn check_cover(played: [Note], seek: Note) {
+  endings = played.map(note => note.end).filter(tick => seek.start < tick < seek.end)
+  for tick in endings + [seek.start] {
+    sounding = played.filter(note => note.start <= tick < note.end)
+    expect sounding.sum(note => note.loudness.pow(2)) >= 112 * 112
+  }
+}
+
+test "small, crowded concerts keep the rules" (concert: Concert) {
+  audit(concert.motors(), concert.notes())
+}
+
+test "ragged ones on the standard shelf do too" (seed: u32) {
+  var rng = random.new(seed)
+  notes = List.filled_by(120, _ => {
+    start = rng.below(480_000)
+    length = 1 + rng.below(1 << (8 + rng.below(10)))
+    Note { start, end: start + length, pitch: rng.below(128), loudness: 1 + rng.below(127) }
+  })
+
+  audit(shelf.parse(shelf.standard), notes)
+}
