@@ -7,13 +7,16 @@ import ./notation
 import ./performance
 import ./planner
 import ./report
-import ./shelf
+import ./schedule { Cue }
+import ./shelf { Motor }
+import ./ticks { Tick }
+import ./trail { Trail }
 
 // Plays a score on the motors of simulated disk drives and scanners.
 data Options {
   score: cli.File,         // the music, as text
   shelf: cli.File?,        // use the motors that this file lists
-  audio: cli.FileOrDash?,  // write the sound as a WAV file, or with - to standard output
+  audio: cli.FileOrDash?,  // write the sound as a WAV file
   cues: Bool,              // list what each motor does, and when
 }
 
@@ -42,17 +45,23 @@ fn run(options: Options) {
 
   plan = planner.plan(motors, score.notes)
   cues = plan.schedule.cues
-  if options.audio is some(audio) {
-    io.save_or_print(audio.path(), write => performance.record(motors, cues, score.end, write))
-  }
+  trail = perform(motors, cues, score.end, options.audio)
 
   var text = if options.cues { report.cue_sheet(motors, cues) + "\n" } else { "" }
+  text.add(report.motor_table(motors, cues, trail) + "\n")
   text.add(report.summary(motors, score, plan))
   if options.audio is some(audio) and audio.path() is none {
     io.print_error(text.trim_end())
   } else {
     io.with_stdout(write => write(text))
   }
+}
+
+fn perform(motors: [Motor], cues: [Cue], end: Tick, audio: cli.FileOrDash?) -> Trail {
+  target = audio else return performance.mime(motors, cues, end)
+  var trail: Trail? = none
+  io.save_or_print(target.path(), write => { trail = performance.record(motors, cues, end, write) })
+  trail else panic("a save that succeeds has run the performance")
 }
 
 fn load<T: Owned>(file: cli.File, parse: fn([u8]) -> T fails Mistake) -> T {

@@ -19,11 +19,15 @@ test "the cue sheet says who plays what, and the summary what was left out" with
   with_tool(() => {
     expect run_command("tune --shelf pair --cues") == CommandResult {
       stdout: """
-          start      end  motor  pitch  steps
-        0:00.00  0:02.00  big    A4       880
-        0:00.00  0:00.50  small  A2        55
-        0:00.50  0:01.00  small  A2        55  turns first
-        0:01.00  0:01.50  small  E3        83  turns first
+          start      end  motor  cue   pitch  steps
+        0:00.00  0:02.00  big    play  A4       880
+        0:00.00  0:00.50  small  play  A2        55
+        0:00.50  0:01.00  small  play  A2        55  turns first
+        0:01.00  0:01.50  small  play  E3        83  turns first
+
+        motor  notes  seeks  clicks  head position
+        small      3      0       3  ▂▂▃▄▄▅▆▅▅▄▃▃▂▁▁▂▃▄▅▆▇███████████████████████
+        big        1      0       0  ▁▁▁▁▂▂▂▂▂▂▂▂▂▂▃▃▃▃▃▃▃▃▃▄▄▄▄▄▄▄▄▄▄▄▄▄▄▄▄▄▄▄▄▄
 
         Left out C#3 at 0:01.00: every motor that reaches it is busy.
         Left out C7 at 0:02.00: no motor reaches it.

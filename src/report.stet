@@ -6,21 +6,55 @@ import ./schedule { Cue }
 import ./score { Note, Score }
 import ./shelf { Motor }
 import ./ticks { clock_text }
+import ./trail { Lane, Trail }
 
 pub fn cue_sheet(motors: [Motor], cues: [Cue]) -> Text {
-  var rows: List<List<Text>> = [["start", "end", "motor", "pitch", "steps"]]
+  var rows: List<List<Text>> = [["start", "end", "motor", "cue", "pitch", "steps"]]
   for cue in cues {
     rows.push([
       clock_text(cue.note.start),
       clock_text(cue.note.end),
       motors[cue.motor].name,
+      cue.purpose.name,
       name_of(cue.note.pitch),
       "{cue.note.steps()}",
       if cue.turns { "turns first" } else { "" },
     ])
   }
 
-  unicode.format_table(rows, [:right, :right, :left, :left, :right])
+  unicode.format_table(rows, [:right, :right, :left, :left, :left, :right])
+}
+
+pub fn motor_table(motors: [Motor], cues: [Cue], trail: Trail) -> Text {
+  var notes = List.filled(motors.size, 0), seeks = List.filled(motors.size, 0)
+  for cue in cues {
+    match cue.purpose {
+      :play => notes[cue.motor] += 1
+      :seek => seeks[cue.motor] += 1
+    }
+  }
+
+  var rows: List<List<Text>> = [["motor", "notes", "seeks", "clicks", "head position"]]
+  for at, motor in motors {
+    lane = trail.lanes[at]
+    rows.push([motor.name, "{notes[at]}", "{seeks[at]}", "{lane.clicks}", sparkline(motor, lane)])
+  }
+
+  unicode.format_table(rows, [:left, :right, :right, :right])
+}
+
+const bars: [Str; 8] = ["▁", "▂", "▃", "▄", "▅", "▆", "▇", "█"]
+const sparkline_width = 44
+
+fn sparkline(motor: Motor, lane: Lane) -> Text {
+  positions = lane.positions()
+  var line = ""
+  for cell in 1..=sparkline_width {
+    position = positions[cell * positions.size / sparkline_width - 1]
+    line.add(bars[(position * (bars.size - 1) + motor.travel / 2) / motor.travel])
+  }
+
+  line
 }
 
 pub fn summary(motors: [Motor], score: Score, plan: Plan) -> Text {

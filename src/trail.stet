@@ -1,0 +1,63 @@
+// Where each head has been, boiled down to a few numbers for each column of a chart.
+import ./schedule { Purpose }
+import ./ticks { Tick, ticks_per_second }
+import ./timer { Step }
+
+pub data Column {
+  first: u32,  // The head's position after the column's first step, and after its last.
+  last: u32,
+  low: u32,
+  high: u32,
+  purpose: Purpose,  // This is :play if any of its steps was.
+  has_click: Bool,
+}
+
+pub data Lane {
+  columns: List<Column?>,  // These are none where the head stood still.
+  clicks: Int = 0,
+}
+
+pub data Trail { column_count: Size, column_ticks: Size, lanes: List<Lane> }
+
+// A longer score gets more columns, up to the most that are comfortable to scroll through.
+pub fn Trail.new(motor_count: Size, end: Tick) -> Trail {
+  column_count = (30 * end / ticks_per_second).clamp(1200, 12_000)
+  Trail {
+    column_count,
+    column_ticks: max(end.ceil_div(column_count), 1),
+    lanes: List.filled(motor_count, Lane { columns: List.filled(column_count, none) }),
+  }
+}
+
+pub fn Trail.add(edit self, step: Step) {
+  edit lane = @lanes[step.cue.motor]
+  edit slot = lane.columns[step.tick / @column_ticks]
+  position = u32(step.position)
+  if edit slot is some(column) {
+    column.last = position
+    column.low = min(column.low, position)
+    column.high = max(column.high, position)
+    if step.cue.purpose is :play { column.purpose = :play }
+    if step.reversed { column.has_click = true }
+  } else {
+    slot = Column {
+      first: position,
+      last: position,
+      low: position,
+      high: position,
+      purpose: step.cue.purpose,
+      has_click: step.reversed,
+    }
+  }
+
+  lane.clicks += Int(step.reversed)
+}
+
+// The head's position at the end of each column.
+pub fn Lane.positions(self) -> List<Int> {
+  var position = 0
+  @columns.map(slot => {
+    if slot is some(column) { position = column.last }
+    position
+  })
+}
