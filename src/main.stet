@@ -2,6 +2,7 @@
 import cli
 import io
 import system
+import ./chart
 import ./lines { Mistake }
 import ./notation
 import ./performance
@@ -17,6 +18,7 @@ data Options {
   score: cli.File,         // the music, as text
   shelf: cli.File?,        // use the motors that this file lists
   audio: cli.FileOrDash?,  // write the sound as a WAV file
+  chart: cli.File?,        // draw every head's position as an SVG file
   cues: Bool,              // list what each motor does, and when
 }
 
@@ -46,6 +48,9 @@ fn run(options: Options) {
   plan = planner.plan(motors, score.notes)
   cues = plan.schedule.cues
   trail = perform(motors, cues, score.end, options.audio)
+  if options.chart is some(file) {
+    io.save(file.path(), chart.svg(motors, trail, plan.loud_passages))
+  }
 
   var text = if options.cues { report.cue_sheet(motors, cues) + "\n" } else { "" }
   text.add(report.motor_table(motors, cues, trail) + "\n")
@@ -72,10 +77,15 @@ fn load<T: Owned>(file: cli.File, parse: fn([u8]) -> T fails Mistake) -> T {
 fn refuse_overwrites(options: Options) {
   var taken: List<Path> = [options.score.path()]
   if options.shelf is some(file) { taken.push(file.path()) }
-  output = options.audio?.path() else return
-  for other in taken {
-    if io.is_same_file(output, other) {
-      fail cli.invalid("orchestra", "an output would overwrite another of the files")
+  for named in [options.audio?.path(), options.chart?.path()] {
+    output = named else continue
+    for other in taken {
+      // Only is_within can tell that two names are the same before either file exists.
+      if io.is_same_file(output, other) or io.is_within(output, other) {
+        fail cli.invalid("orchestra", "an output would overwrite another of the files")
+      }
     }
+
+    taken.push(output)
   }
 }

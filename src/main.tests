@@ -49,6 +49,16 @@ test "the audio is a WAV file that's as long as its header says" with scenarios 
   })
 }
 
+test "the chart has every motor, and is the same with or without audio" with scenarios {
+  with_tool(() => {
+    expect run_command("tune --shelf pair --chart a.svg")
+      == run_command("tune --shelf pair --chart b.svg --audio b.wav")
+    picture = read_file("a.svg") else panic("there's no chart")
+    expect picture.contains(">small</text>") and picture.contains(">big</text>")
+    expect read_file("b.svg") == picture
+  })
+}
+
 test "a failure says what's wrong, and writes nothing" with scenarios {
   (arguments, exit_code, message) = each(
     ("pair", 1, "pair: line 1: expected 'tempo' or 'PART:', but found 'small'"),
@@ -63,8 +73,8 @@ test "a failure says what's wrong, and writes nothing" with scenarios {
   })
 }
 
-test "an output can't overwrite an input" with scenarios {
-  outputs = each("--audio tune", "--audio ./pair")
+test "an output can't overwrite an input, or the other output" with scenarios {
+  outputs = each("--audio tune", "--audio ./pair", "--chart tune", "--audio new --chart ./new")
   with_tool(() => {
     result = run_command("tune --shelf pair {outputs}")
     expect result.exit_code == 2 and result.stderr.contains("would overwrite")

@@ -4,8 +4,7 @@ import ./ticks { Tick, ticks_per_second }
 import ./timer { Step }
 
 pub data Column {
-  first: u32,  // The head's position after the column's first step, and after its last.
-  last: u32,
+  last: u32,  // The head's position after the column's last step.
   low: u32,
   high: u32,
   purpose: Purpose,  // This is :play if any of its steps was.
@@ -41,7 +40,6 @@ pub fn Trail.add(edit self, step: Step) {
     if step.reversed { column.has_click = true }
   } else {
     slot = Column {
-      first: position,
       last: position,
       low: position,
       high: position,

@@ -9,8 +9,7 @@ test "a column keeps the extremes of a bounce, and a still head stays where it w
   }
 
   lane = trail.lanes[0]
-  expect lane.columns[1]
-    == Column { first: 1, last: 2, low: 1, high: 3, purpose: :play, has_click: true }
+  expect lane.columns[1] == Column { last: 2, low: 1, high: 3, purpose: :play, has_click: true }
   expect lane.positions()[..3] == [0, 2, 2] and lane.clicks == 1
 }
 
