@@ -8,7 +8,7 @@ import ./timer { Step }
 pub const block_ticks = 4096
 pub const bytes_per_tick = 4
 
-const step_level: F32 = 0.13
+const step_level: F32 = 0.1
 const click_level: F32 = 0.6
 const accent_ticks = ticks_per_second / 16
 const release_ticks = ticks_per_second / 50

@@ -1,6 +1,7 @@
 // An audit of whole performances against the rules in NOTES.md. It goes by the steps that the timer
 // really took, and uses none of the planner's forecasts.
 import random
+import ./notation
 import ./planner
 import ./samples { Concert }
 import ./score { Note }
@@ -102,4 +103,13 @@ test "ragged ones on the standard shelf do too" (seed: u32) {
   })
 
   audit(shelf.parse(shelf.standard), notes)
+}
+
+const demo: [u8] = embed "../scores/mountain-king.score"
+
+test "so does the demo, and none of it is left out" {
+  (motors, notes) = (shelf.parse(shelf.standard), notation.parse(demo).notes)
+  audit(motors, notes)
+  plan = planner.plan(motors, notes)
+  expect plan.left_out == [] and plan.schedule.cues.any(cue => cue.purpose is :seek)
 }
