@@ -4,6 +4,7 @@ import io
 import system
 import ./chart
 import ./lines { Mistake }
+import ./midi
 import ./notation
 import ./performance
 import ./planner
@@ -15,7 +16,7 @@ import ./trail { Trail }
 
 // Plays a score on the motors of simulated disk drives and scanners.
 data Options {
-  score: cli.File,         // the music, as text
+  score: cli.File,         // the music, as text or a MIDI file
   shelf: cli.File?,        // use the motors that this file lists
   audio: cli.FileOrDash?,  // write the sound as a WAV file
   chart: cli.File?,        // draw every head's position as an SVG file
@@ -39,7 +40,10 @@ fn main() -> u8 {
 
 fn run(options: Options) {
   refuse_overwrites(options)
-  score = load(options.score, bytes => notation.parse(bytes))
+  score = load(options.score, bytes => {
+    if midi.is_midi(bytes) { midi.parse(bytes) } else { notation.parse(bytes) }
+  })
+
   motors = match options.shelf {
     some(file) => load(file, bytes => shelf.parse(bytes))
     none => shelf.parse(shelf.standard)

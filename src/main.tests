@@ -1,6 +1,6 @@
 // These tests run the real main on a simulated machine.
 import server/scenarios {
-  CommandResult, check_all_or_nothing, read_file, read_file_bytes, run_command,
+  CommandResult, check_all_or_nothing, read_file, read_file_bytes, run_command, write_file,
 }
 
 const pair = "small floppy C2 A4 80 30\nbig scanner C2 C6 2000 50 # a flatbed\n"
@@ -56,6 +56,16 @@ test "the chart has every motor, and is the same with or without audio" with sce
     picture = read_file("a.svg") else panic("there's no chart")
     expect picture.contains(">small</text>") and picture.contains(">big</text>")
     expect read_file("b.svg") == picture
+  })
+}
+
+test "a MIDI file is known by its contents, and its drums are reported" with scenarios {
+  header: [u8] = [0, 0, 0, 6, 0, 0, 0, 1, 0, 96]
+  track: [u8] = [0, 0, 0, 12, 0, 0x90, 60, 80, 0, 0x99, 36, 80, 96, 0xff, 0x2f, 0]
+  with_tool(() => {
+    write_file("song", concat(["MThd", header, "MTrk", track]))
+    expect run_command("song").stdout
+      .ends_with("Left out 1 beat with no pitch or no length.\nPlayed 1 of 1 note in 0:00.50.\n")
   })
 }
 

@@ -2,7 +2,7 @@
 import ./lines { Mistake, expected }
 import ./pitch { parse_pitch }
 import ./score { Dynamic, Loudness, Note, Score }
-import ./ticks { Tick, max_hours, ticks_per_second }
+import ./ticks { Tick, ticks_per_second }
 
 // Lengths are added up exactly, in pulses, so that parts that meet on a beat meet on a tick.
 const pulses_per_beat = 64 * 9 * 5 * 7
@@ -20,8 +20,7 @@ type Section { start: Tick, tempo: Tempo }
 
 fn Section.tick_at(self, pulses: Size) -> Tick {
   elapsed = i128(pulses) * 60 * ticks_per_second / (i128(@tempo) * pulses_per_beat)
-  Tick.of(@start + elapsed)
-    else fail Mistake { message: "the score is longer than {max_hours} hours" }
+  Tick.of(@start + elapsed) else fail score.too_long()
 }
 
 type Reader {

@@ -65,6 +65,10 @@ pub fn summary(motors: [Motor], score: Score, plan: Plan) -> Text {
     )
   }
 
+  if score.unpitched > 0 {
+    text.add("Left out {score.unpitched.with_noun("beat", "beats")} with no pitch or no length.\n")
+  }
+
   played = score.notes.size - plan.left_out.size
   written = score.notes.size.with_noun("note", "notes")
   text + "Played {played} of {written} in {clock_text(score.end)}.\n"

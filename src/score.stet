@@ -1,7 +1,8 @@
 // The music to be played, whichever format it came from.
+import ./lines { Mistake }
 import ./phase
 import ./pitch { Pitch, rate_of }
-import ./ticks { Tick, ticks_per_second }
+import ./ticks { Tick, max_hours, ticks_per_second }
 
 // An amplitude, on MIDI's scale of velocities.
 pub type Loudness = Int where 1 <= it <= 127
@@ -29,6 +30,11 @@ pub fn is_loud(sounding: [Note]) -> Bool {
 }
 
 pub data Score {
-  notes: List<Note>,  // In any order.
-  end: Tick,          // This takes in any closing rest.
+  notes: List<Note>,    // In any order.
+  end: Tick,            // This takes in any closing rest.
+  unpitched: Size = 0,  // How many drum beats and notes of no length there were besides.
 } where every note in notes { note.end <= end }
+
+pub fn too_long() -> Mistake {
+  Mistake { message: "the score is longer than {max_hours} hours" }
+}
