@@ -21,7 +21,15 @@ pub fn choose_motor(players: [Player], note: Note, upcoming: [Note]) -> Size? {
 
   // The upcoming notes can't want more than one motor each, so one more leaves a real choice.
   shortlist = ranked.first_items(upcoming.size + 1)
-  shortlist.min_by(motor => forecast(players, motor, note, upcoming))
+  var best = try shortlist.first()
+  var least = forecast(players, best, note, upcoming)
+  for motor in shortlist[1..] {
+    if least == no_damage { break }
+    damage = forecast(players, motor, note, upcoming)
+    if damage < least { (best, least) = (motor, damage) }
+  }
+
+  best
 }
 
 fn allowed_motors(players: [Player], note: Note) -> List<Size> {
@@ -36,8 +44,10 @@ fn allowed_motors(players: [Player], note: Note) -> List<Size> {
   free.filter(motor => Int(players[motor].fit(note)) == best)
 }
 
+type Preference = (Int, Bool, Int, Bool)
+
 // Lower is better. The shortest track that will do comes first, to save the long ones.
-fn preference(player: Player, note: Note) -> (Int, Bool, Int, Bool) {
+fn preference(player: Player, note: Note) -> Preference {
   turns = player.should_turn(note)
   (player.bounces(note), turns and note.is_long(), player.head.travel, turns)
 }
@@ -47,9 +57,11 @@ data Damage { left_out: Int = 0, broken_long: Int = 0, turned_long: Int = 0, bou
 
 Damage is Ordered
 
+const no_damage = Damage {}
+
 // The damage if the note goes to this motor, and each upcoming one to the motor that it prefers.
 fn forecast(players: [Player], motor: Size, note: Note, upcoming: [Note]) -> Damage {
-  var future = copy players, damage = Damage {}
+  var future = copy players, damage = no_damage
   rehearse(edit future[motor], note, edit damage)
   for next in upcoming {
     if preferred_motor(future, next) is some(preferred) {
@@ -63,8 +75,18 @@ fn forecast(players: [Player], motor: Size, note: Note, upcoming: [Note]) -> Dam
 }
 
 fn preferred_motor(players: [Player], note: Note) -> Int? {
-  best = try players.find_min_by(player => (not player.can_take(note), preference(player, note)))
-  if players[best].can_take(note) { best } else { none }
+  var best: (Int, Preference)? = none
+  for motor, player in players {
+    if not player.can_take(note) { continue }
+
+    // Once the note has a clean run, no longer track can win, so don't work out its rank.
+    if best is some((_, (0, false, travel, _))) and player.head.travel > travel { continue }
+    rank = preference(player, note)
+    if best is some((_, best_rank)) and best_rank <= rank { continue }
+    best = (motor, rank)
+  }
+
+  (try best).0
 }
 
 fn rehearse(edit player: Player, note: Note, edit damage: Damage) {
