@@ -71,7 +71,7 @@ pub fn summary(motors: [Motor], score: Score, plan: Plan) -> Text {
 
   played = score.notes.size - plan.left_out.size
   written = score.notes.size.with_noun("note", "notes")
-  text + "Played {played} of {written} in {clock_text(score.end)}.\n"
+  text + "Played {played.with_commas()} of {written} in {clock_text(score.end)}.\n"
 }
 
 fn excuse(motors: [Motor], note: Note) -> Str {
