@@ -39,6 +39,8 @@ pub fn Player.bounces(self, note: Note) -> Size {
 }
 
 pub fn Player.perform(edit self, note: Note, turns: Bool) {
+  claim @range == old @range and @head.travel == old @head.travel
+
   @head = @head.turned_if(turns).after(note.steps())
   @free_at = note.end
 }
