@@ -24,7 +24,7 @@ That prints:
 | Option | What it does |
 |-|-|
 | `--audio FILE` | Writes 48 kHz stereo. With `-` it goes to standard output, and the report to standard error. |
-| `--chart FILE` | Draws each head's notes, seeks and clicks, with the loud passages shaded. |
+| `--chart FILE` | Draws each head's notes, seeks and clicks, with the loud passages shaded. It takes `-` too. |
 | `--shelf FILE` | Uses your motors in place of the ten in [src/standard.shelf](src/standard.shelf). |
 | `--cues` | Lists what each motor does, and when. |
 

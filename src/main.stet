@@ -19,7 +19,7 @@ data Options {
   score: cli.File,         // the music, as text or a MIDI file
   shelf: cli.File?,        // use the motors that this file lists
   audio: cli.FileOrDash?,  // write the sound as a WAV file
-  chart: cli.File?,        // draw every head's position as an SVG file
+  chart: cli.FileOrDash?,  // draw every head's position as an SVG file
   cues: Bool,              // list what each motor does, and when
 }
 
@@ -53,18 +53,20 @@ fn run(options: Options) {
   cues = plan.schedule.cues
   trail = perform(motors, cues, score.end, options.audio)
   if options.chart is some(file) {
-    io.save(file.path(), chart.svg(motors, trail, plan.loud_passages))
+    io.save_or_print(file.path(), write => write(chart.svg(motors, trail, plan.loud_passages)))
   }
 
   var text = if options.cues { report.cue_sheet(motors, cues) + "\n" } else { "" }
   text.add(report.motor_table(motors, cues, trail) + "\n")
   text.add(report.summary(motors, score, plan))
-  if options.audio is some(audio) and audio.path() is none {
+  if names_stdout(options.audio?.text()) or names_stdout(options.chart?.text()) {
     io.print_error(text.trim_end())
   } else {
     io.with_stdout(write => write(text))
   }
 }
+
+fn names_stdout(name: Str?) -> Bool { name is some("-" | "/dev/stdout" | "/dev/fd/1") }
 
 fn perform(motors: [Motor], cues: [Cue], end: Tick, audio: cli.FileOrDash?) -> Trail {
   target = audio else return performance.mime(motors, cues, end)
@@ -79,6 +81,10 @@ fn load<T: Owned>(file: cli.File, parse: fn([u8]) -> T fails Mistake) -> T {
 }
 
 fn refuse_overwrites(options: Options) {
+  if names_stdout(options.audio?.text()) and names_stdout(options.chart?.text()) {
+    fail cli.invalid("orchestra", "the audio and the chart can't both go to standard output")
+  }
+
   var taken: List<Path> = [options.score.path()]
   if options.shelf is some(file) { taken.push(file.path()) }
   for named in [options.audio?.path(), options.chart?.path()] {

@@ -59,6 +59,15 @@ test "the chart has every motor, and is the same with or without audio" with sce
   })
 }
 
+test "nothing else is mixed into an output that goes to standard output" with scenarios {
+  name = each("-", "/dev/stdout")
+  with_tool(() => {
+    result = run_command("tune --chart {name}")
+    expect result.stdout.ends_with("</svg>\n") and result.stderr.contains("Played 6 of 6")
+    expect run_command("tune --chart {name} --audio -").exit_code == 2
+  })
+}
+
 test "a MIDI file is known by its contents, and its drums are reported" with scenarios {
   header: [u8] = [0, 0, 0, 6, 0, 0, 0, 1, 0, 96]
   track: [u8] = [0, 0, 0, 12, 0, 0x90, 60, 80, 0, 0x99, 36, 80, 96, 0xff, 0x2f, 0]
