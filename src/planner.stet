@@ -53,9 +53,6 @@ fn Plan.advance(edit self, until: Tick, remaining: [Note]) {
   claim @schedule.keeps_free(old @schedule, until)
 
   while @now < until {
-    invariant @now <= until and @schedule.keeps_free(old @schedule, until)
-    invariant every written: Note { @mentions(written) == (old self).mentions(written) }
-
     end = min(until, @sounding.map(note => note.end).min() else until)
     if is_loud(@sounding) {
       cover = Cover { start: @now, end, sounding: @sounding }

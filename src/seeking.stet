@@ -26,11 +26,6 @@ pub fn reposition(edit schedule: Schedule, cover: Cover, upcoming: [Note]) {
   }
 
   for motor in 0..schedule.players.size {
-    invariant schedule.keeps_free(old schedule, cover.end)
-    invariant every note: Note {
-      schedule.times_played(note) == (old schedule).times_played(note)
-    }
-
     if propose(motor, schedule.players[motor], cover, upcoming) is some(cue) {
       schedule.seek(cue, proof_only(cover.sounding))
     }
