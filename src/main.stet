@@ -9,6 +9,7 @@ import ./notation
 import ./performance
 import ./planner
 import ./report
+import ./rules
 import ./schedule { Cue }
 import ./shelf { Motor }
 import ./ticks { Tick }
@@ -69,6 +70,8 @@ fn run(options: Options) {
 fn names_stdout(name: Str?) -> Bool { name is some("-" | "/dev/stdout" | "/dev/fd/1") }
 
 fn perform(motors: [Motor], cues: [Cue], end: Tick, audio: cli.FileOrDash?) -> Trail {
+  proved require rules.is_playable(motors, cues)
+
   target = audio else return performance.mime(motors, cues, end)
   var trail: Trail? = none
   io.save_or_print(target.path(), write => { trail = performance.record(motors, cues, end, write) })

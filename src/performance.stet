@@ -1,5 +1,6 @@
 // Runs the timer from the first cue to the last.
 import ./mixer { Mixer, block_ticks, bytes_per_tick }
+import ./rules
 import ./schedule { Cue }
 import ./shelf { Motor }
 import ./ticks { Tick }
@@ -10,6 +11,8 @@ import ./wav
 
 // Moves the heads without making any sound.
 pub fn mime(motors: [Motor], cues: [Cue], end: Tick) -> Trail {
+  proved require rules.is_playable(motors, cues)
+
   var timer = Timer(motors, cues), trail = Trail(motors.size, end)
   timer.run(end, step => trail.add(step))
   trail
@@ -17,6 +20,8 @@ pub fn mime(motors: [Motor], cues: [Cue], end: Tick) -> Trail {
 
 // Passes a WAV file to `write`, a block at a time, so a long score takes no more memory.
 pub fn record<E>(motors: [Motor], cues: [Cue], end: Tick, write: fn([u8]) fails E) -> Trail {
+  proved require rules.is_playable(motors, cues)
+
   length = end + click_ticks  // The last step has time to die away.
   write(wav.header(length))
   var timer = Timer(motors, cues), mixer = Mixer(motors), trail = Trail(motors.size, end)

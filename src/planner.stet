@@ -16,8 +16,11 @@ pub type Plan {
   sounding: List<Note> = [],  // The notes that are being played then.
 }
   claim every note in @sounding { note.start <= @now < note.end }
+  claim @schedule.has_started_by(@now)
 
 pub fn plan(motors: [Motor], notes: [Note]) -> Plan {
+  claim result.schedule.motors == motors
+
   // Every note is either scheduled just as it was written, or listed as left out, exactly once.
   claim every written: Note {
     result.mentions(written) == notes.count(note => note == written)

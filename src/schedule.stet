@@ -1,5 +1,6 @@
 // What each motor is to do, and when. Whatever the planner decides has to get past these claims.
 import ./player { Player }
+import ./rules
 import ./score { Note, is_loud }
 import ./shelf { Motor }
 
@@ -15,6 +16,7 @@ pub data Cue {
 }
 
 pub type Schedule {
+  pub readonly motors: ProofOnly<List<Motor>>,
   pub readonly players: List<Player>,  // As they'll be after the last cue.
   pub readonly cues: List<Cue>,
 }
@@ -22,23 +24,23 @@ pub type Schedule {
     cue.motor < @players.size and cue.note.end <= @players[cue.motor].free_at
   }
 
-  // No motor is given a pitch outside its range.
-  claim every cue in @cues {
-    @players[cue.motor].range.low <= cue.note.pitch <= @players[cue.motor].range.high
+  // Each player has the range and the travel that the shelf gave its motor.
+  claim @players.size == @motors.size
+  claim every at, motor in @motors {
+    @players[at].range == motor.range and @players[at].head.travel == motor.travel
   }
 
-  // Each motor plays at most one note at a time.
-  claim every at, later in @cues {
-    every earlier in @cues[..at] {
-      if earlier.motor == later.motor { earlier.note.end <= later.note.start }
-    }
-  }
+  claim rules.is_playable(@motors, @cues)
 
 pub fn Schedule.new(motors: [Motor]) -> Schedule {
-  claim result.players.size == motors.size
-  claim every at, motor in motors { result.players[at].range == motor.range }
+  claim result.motors == motors and result.cues == []
 
-  Schedule { players: motors.map(motor => Player(motor)), cues: [] }
+  Schedule { motors: proof_only(motors), players: motors.map(motor => Player(motor)), cues: [] }
+}
+
+// Whether no cue starts after that tick.
+pub spec fn Schedule.has_started_by(self, tick: Int) -> Bool {
+  every cue in @cues { cue.note.start <= tick }
 }
 
 // Whether the motor is free and in range and, for a long note, no other such motor fits it better.
@@ -51,7 +53,7 @@ pub spec fn may_play(players: [Player], motor: Int, note: Note) -> Bool {
 }
 
 pub fn Schedule.play(edit self, motor: Size, note: Note) {
-  proved require may_play(@players, motor, note)
+  proved require may_play(@players, motor, note) and @has_started_by(note.start)
   claim @cues == old @cues + [Cue { motor, note, turns: (old @players)[motor].should_turn(note) }]
 
   // No click breaks a long note that any free motor had the room for, in either direction.
@@ -67,7 +69,7 @@ pub fn Schedule.play(edit self, motor: Size, note: Note) {
 }
 
 pub fn Schedule.seek(edit self, cue: Cue, sounding: ProofOnly<[Note]>) {
-  proved require cue.purpose is :seek
+  proved require cue.purpose is :seek and @has_started_by(cue.note.start)
   proved require cue.motor < @players.size and @players[cue.motor].can_take(cue.note)
 
   // Loud music covers the seek from beginning to end.
@@ -80,6 +82,7 @@ pub fn Schedule.seek(edit self, cue: Cue, sounding: ProofOnly<[Note]>) {
 }
 
 fn Schedule.add(edit self, cue: Cue) {
+  proved require @has_started_by(cue.note.start)
   proved require cue.motor < @players.size and @players[cue.motor].can_take(cue.note)
 
   @players[cue.motor].perform(cue.note, cue.turns)

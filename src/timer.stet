@@ -3,6 +3,7 @@
 import ./head { Head }
 import ./phase { Accumulator }
 import ./pitch { rate_of }
+import ./rules
 import ./schedule { Cue }
 import ./shelf { Motor }
 import ./ticks { Tick }
@@ -29,8 +30,8 @@ pub type Timer {
   due: List<u32>,  // The tick of each drive's next step, kept apart to be scanned as vectors.
 }
 
-// The cues have to be in order of their starts.
 pub fn Timer.new(motors: [Motor], cues: [Cue]) -> Timer {
+  proved require rules.is_playable(motors, cues)
   require every at in 1..cues.size { cues[at - 1].note.start <= cues[at].note.start }
 
   Timer {
