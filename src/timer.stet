@@ -25,16 +25,26 @@ type Drive { head: Head, run: Run? }
 const not_due = u32.max_value()
 
 pub type Timer {
+  motors: ProofOnly<List<Motor>>,
   waiting: [Cue],
   drives: List<Drive>,
   due: List<u32>,  // The tick of each drive's next step, kept apart to be scanned as vectors.
 }
+  claim @drives.size == @motors.size
+  claim every motor, drive in @drives { drive.head.travel == @motors[motor].travel }
+  claim every motor, drive in @drives {
+    if drive.run is some(run) { run.cue.motor == motor }
+  }
+
+  claim every method { @motors == old @motors }
 
 pub fn Timer.new(motors: [Motor], cues: [Cue]) -> Timer {
   proved require rules.is_playable(motors, cues)
   require every at in 1..cues.size { cues[at - 1].note.start <= cues[at].note.start }
+  claim result.motors == motors
 
   Timer {
+    motors: proof_only(motors),
     waiting: cues,
     drives: motors.map(motor => Drive { head: Head(motor.travel), run: none }),
     due: List.filled(motors.size, not_due),
@@ -43,15 +53,25 @@ pub fn Timer.new(motors: [Motor], cues: [Cue]) -> Timer {
 
 // Takes every step that's due before that tick, in order of time and then of motor.
 pub fn Timer.run(edit self, until: Int, on_step: fn(Step)) {
+  while @next(until) is some(step) { on_step(step) }
+}
+
+// Takes the next step, if it's due before that tick.
+inline fn Timer.next(edit self, until: Int) -> Step? {
+  // The step that's heard and charted is within the travel that the shelf gave its motor.
+  claim if result is some(step) {
+    step.cue.motor < @motors.size and 0 <= step.position <= @motors[step.cue.motor].travel
+  }
+
   loop {
     next_step = earliest(@due)
     if @waiting.first() is some(cue) and cue.note.start <= next_step {
       @start(cue)
       @waiting = @waiting[1..]
     } else if next_step < until {
-      on_step(@step(@due.find(next_step) else panic("the earliest tick is one of them")))
+      return @step(@due.find(next_step) else panic("the earliest tick is one of them"))
     } else {
-      return
+      return none
     }
   }
 }
