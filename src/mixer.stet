@@ -45,19 +45,23 @@ pub fn Mixer.new(motors: [Motor]) -> Mixer {
 
 // The step has to be inside the current block.
 pub fn Mixer.add(edit self, step: Step) {
+  // A click sounds when a head reverses, and at no other time.
+  claim Mixer.add_click.calls.size == Int(step.reversed)
+  claim before Mixer.add_click(_, motor, tick) { motor == step.cue.motor and tick == step.tick }
+
   channel = @channels[step.cue.motor]
   sounds = @timbres[Int(channel.kind)]
   at = step.tick - @start
   gain = channel.pan.scaled(sounds.gains[step.cue.note.pitch] * envelope(step.cue.note, step.tick))
   overlay(sounds.steps[step.lateness], gain, edit @left[at..], edit @right[at..])
-  if step.reversed {
-    overlay(
-      sounds.click,
-      channel.pan.scaled(channel.click_gain),
-      edit @left[at..],
-      edit @right[at..],
-    )
-  }
+  if step.reversed { @add_click(step.cue.motor, step.tick) }
+}
+
+fn Mixer.add_click(edit self, motor: Size, tick: Int) {
+  channel = @channels[motor]
+  at = tick - @start
+  gain = channel.pan.scaled(channel.click_gain)
+  overlay(@timbres[Int(channel.kind)].click, gain, edit @left[at..], edit @right[at..])
 }
 
 // Fills `samples` from the start of the block, and begins the next block where they end.

@@ -3,7 +3,7 @@
 import random
 import ./notation
 import ./planner
-import ./samples { Concert }
+import ./samples { Concert, concert_end }
 import ./score { Note }
 import ./shelf
 import ./timer { Step }
@@ -112,4 +112,40 @@ test "so does the demo, and none of it is left out" {
   audit(motors, notes)
   plan = planner.plan(motors, notes)
   expect plan.left_out == [] and plan.schedule.cues.any(cue => cue.purpose is :seek)
+}
+
+// The left and right samples of each tick, as one number.
+fn recorded(motors: [Motor], cues: [Cue]) -> List<u32> {
+  var audio = List<u8>()
+  _ = record(motors, cues, concert_end, bytes => audio.extend(bytes))
+  List.filled_by(concert_end + click_ticks, tick => audio.load_le32(44 + 4 * tick))
+}
+
+// Goes by the positions alone, and not by what the steps say of themselves.
+fn reversal_ticks(motors: [Motor], cues: [Cue], motor: Size) -> List<Int> {
+  var timer = Timer(motors, cues), position = 0, direction = 1, reversals = List<Int>()
+  timer.run(concert_end, step => if step.cue.motor == motor {
+    if step.position - position != direction { reversals.push(step.tick) }
+    (position, direction) = (step.position, step.position - position)
+  })
+
+  reversals
+}
+
+test "a motor's click is heard in the audio at each of its reversals, and nowhere else" {
+  motors = shelf.parse("low floppy C1 B3 70 40\nhigh disc C4 C6 150 40")
+  notes = notation.parse("a: A2 A2:2 r:1 E2:2\nb: p A4:3 ff C5").notes
+  cues = planner.plan(motors, notes).schedule.cues
+  expect cues.any(cue => cue.turns) and cues.any(cue => cue.purpose is :seek)
+
+  motor = each(0, 1)
+  var muffled = copy motors
+  muffled[motor].click = 0
+  (with_clicks, without) = (recorded(motors, cues), recorded(muffled, cues))
+  reversals = reversal_ticks(motors, cues, motor)
+  expect reversals.size >= 4
+  for tick in reversals { expect with_clicks[tick..][..4] != without[tick..][..4] }
+  for tick, samples in with_clicks {
+    if samples != without[tick] { expect reversals.any(at => at <= tick < at + click_ticks) }
+  }
 }

@@ -20,7 +20,19 @@ pub data Step {
 }
 
 type Run { cue: Cue, accumulator: Accumulator }
-type Drive { head: Head, run: Run? }
+
+type Drive {
+  head: Head,
+  run: Run?,
+  path: ProofOnly<List<Int>> = proof_only([0]),  // Every position that the head has had.
+}
+  claim @path.size > 0 and @path[@path.size - 1] == @head.position
+  claim last_move(@path) == if @head.heading is :outward { 1 } else { -1 }
+
+// A head that hasn't moved yet counts as going outward.
+spec fn last_move(path: [Int]) -> Int {
+  if path.size < 2 { 1 } else { path[path.size - 1] - path[path.size - 2] }
+}
 
 const not_due = u32.max_value()
 
@@ -63,6 +75,23 @@ inline fn Timer.next(edit self, until: Int) -> Step? {
     step.cue.motor < @motors.size and 0 <= step.position <= @motors[step.cue.motor].travel
   }
 
+  // A head moves only by the steps that are handed out.
+  claim every motor, drive in @drives {
+    path = (old @drives)[motor].path
+    if result is some(step) and step.cue.motor == motor {
+      drive.path == path + [step.position]
+    } else {
+      drive.path == path
+    }
+  }
+
+  // A step is a reversal exactly when the head moves the other way from its last step.
+  claim if result is some(step) {
+    (move, previous) =
+      (last_move(@drives[step.cue.motor].path), last_move((old @drives)[step.cue.motor].path))
+    move == if step.reversed { -previous } else { previous }
+  }
+
   loop {
     next_step = earliest(@due)
     if @waiting.first() is some(cue) and cue.note.start <= next_step {
@@ -102,6 +131,7 @@ fn Timer.step(edit self, motor: Size) -> Step {
   cue = run.cue
   heading = drive.head.heading
   drive.head = drive.head.turned_if(cue.turns and now == cue.note.start).stepped()
+  drive.path = proof_only(drive.path + [drive.head.position])
   lateness = run.accumulator.lateness(tick_parts)
   next = now + run.accumulator.run_to_carry()
   if next < cue.note.end {

@@ -29,6 +29,11 @@ pub fn Trail.new(motor_count: Size, end: Tick) -> Trail {
 }
 
 pub fn Trail.add(edit self, step: Step) {
+  // Each reversal is counted as one click, of its own motor.
+  claim every motor, counted in @lanes {
+    counted.clicks == (old @lanes)[motor].clicks + Int(step.reversed and step.cue.motor == motor)
+  }
+
   edit lane = @lanes[step.cue.motor]
   edit slot = lane.columns[step.tick / @column_ticks]
   position = u32(step.position)
