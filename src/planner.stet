@@ -16,7 +16,7 @@ pub type Plan {
   sounding: List<Note> = [],  // The notes that are being played then.
 }
   claim every note in @sounding { note.start <= @now < note.end }
-  claim @schedule.has_started_by(@now)
+  claim @schedule.has_started_by(@now) and @schedule.has_settled_by(@now)
 
 pub fn plan(motors: [Motor], notes: [Note]) -> Plan {
   claim result.schedule.motors == motors

@@ -1,10 +1,22 @@
 // The rules in NOTES.md, as facts about a shelf and a list of cues. They're for proofs only, and
 // use none of the planner's own tests, so that a slip in one of those can't change a rule too.
+import ./forecast { head_after, reverses }
+import ./head { Head }
 import ./schedule { Cue }
+import ./score { Note }
 import ./shelf { Motor }
+import ./ticks { ticks_per_second }
 
 pub spec fn reaches(motor: Motor, pitch: Int) -> Bool {
   motor.range.low <= pitch <= motor.range.high
+}
+
+// Whether the motor is playing a note of the score at that tick. A seek doesn't count, since it
+// mustn't keep a note waiting.
+pub spec fn is_busy(motor: Int, cues: [Cue], tick: Int) -> Bool {
+  any cue in cues {
+    cue.motor == motor and cue.purpose is :play and cue.note.start <= tick < cue.note.end
+  }
 }
 
 // What the timer needs of its cues.
@@ -32,6 +44,39 @@ pub spec fn never_overlap(cues: [Cue]) -> Bool {
       if cues[earlier].motor == cues[later].motor {
         cues[earlier].note.end <= cues[later].note.start
       }
+    }
+  }
+}
+
+// A long note goes to a motor that can finish it without reversing whenever a suitable one is free.
+pub spec fn long_notes_fit(motors: [Motor], cues: [Cue]) -> Bool {
+  every at, cue in cues {
+    if cue.purpose is :play and is_long(cue.note) { fits_best(motors, cues[..at], cue) }
+  }
+}
+
+pub spec fn is_long(note: Note) -> Bool { 2 * (note.end - note.start) >= ticks_per_second }
+
+// Whether the cue plays its note as cleanly as any free motor could have, after the earlier cues.
+pub spec fn fits_best(motors: [Motor], earlier: [Cue], cue: Cue) -> Bool {
+  cue.motor < motors.size and every rival, motor in motors {
+    if reaches(motor, cue.note.pitch) and not is_busy(rival, earlier, cue.note.start) {
+      is_as_clean(
+        head_after(motors[cue.motor].travel, cue.motor, earlier),
+        cue,
+        head_after(motor.travel, rival, earlier),
+      )
+    }
+  }
+}
+
+// If the rival has room ahead, no step reverses. If it has room behind, only the first one may.
+pub spec fn is_as_clean(head: Head, cue: Cue, rival: Head) -> Bool {
+  steps = cue.note.steps()
+  ahead = if rival.heading is :outward { rival.travel - rival.position } else { rival.position }
+  every number in 0..steps {
+    if reverses(head, cue, u32(number)) {
+      steps > ahead and (number == 0 or steps > rival.travel - ahead)
     }
   }
 }

@@ -1,4 +1,5 @@
 // What each motor is to do, and when. Whatever the planner decides has to get past these claims.
+import ./forecast { head_after }
 import ./player { Player }
 import ./rules
 import ./score { Note, is_loud }
@@ -30,7 +31,14 @@ pub type Schedule {
     @players[at].range == motor.range and @players[at].head.travel == motor.travel
   }
 
+  // Each player is as the cues leave it.
+  claim every at, motor in @motors { @players[at].head == head_after(motor.travel, at, @cues) }
+  claim every at, player in @players {
+    player.free_at == 0 or any cue in @cues { cue.motor == at and cue.note.end == player.free_at }
+  }
+
   claim rules.is_playable(@motors, @cues)
+  claim rules.long_notes_fit(@motors, @cues)
 
 pub fn Schedule.new(motors: [Motor]) -> Schedule {
   claim result.motors == motors and result.cues == []
@@ -43,6 +51,11 @@ pub spec fn Schedule.has_started_by(self, tick: Int) -> Bool {
   every cue in @cues { cue.note.start <= tick }
 }
 
+// Whether no seek goes on past that tick.
+pub spec fn Schedule.has_settled_by(self, tick: Int) -> Bool {
+  every cue in @cues { cue.purpose is :play or cue.note.end <= tick }
+}
+
 // Whether the motor is free and in range and, for a long note, no other such motor fits it better.
 pub spec fn may_play(players: [Player], motor: Int, note: Note) -> Bool {
   0 <= motor < players.size and players[motor].can_take(note) and every rival in players {
@@ -53,7 +66,8 @@ pub spec fn may_play(players: [Player], motor: Int, note: Note) -> Bool {
 }
 
 pub fn Schedule.play(edit self, motor: Size, note: Note) {
-  proved require may_play(@players, motor, note) and @has_started_by(note.start)
+  proved require may_play(@players, motor, note)
+  proved require @has_started_by(note.start) and @has_settled_by(note.start)
   claim @cues == old @cues + [Cue { motor, note, turns: (old @players)[motor].should_turn(note) }]
 
   // No click breaks a long note that any free motor had the room for, in either direction.
@@ -84,6 +98,9 @@ pub fn Schedule.seek(edit self, cue: Cue, sounding: ProofOnly<[Note]>) {
 fn Schedule.add(edit self, cue: Cue) {
   proved require @has_started_by(cue.note.start)
   proved require cue.motor < @players.size and @players[cue.motor].can_take(cue.note)
+  proved require if cue.purpose is :play and rules.is_long(cue.note) {
+    rules.fits_best(@motors, @cues, cue)
+  }
 
   @players[cue.motor].perform(cue.note, cue.turns)
   @cues.push(cue)

@@ -15,13 +15,13 @@ const seek_loudness = 12
 pub data Cover { start: Tick, end: Tick, sounding: [Note] } where start < end
 
 pub fn reposition(edit schedule: Schedule, cover: Cover, upcoming: [Note]) {
-  proved require schedule.has_started_by(cover.start)
+  proved require schedule.has_started_by(cover.start) and schedule.has_settled_by(cover.start)
   proved require is_loud(cover.sounding)
   proved require every note in cover.sounding {
     note.start <= cover.start and cover.end <= note.end
   }
 
-  claim schedule.has_started_by(cover.start)
+  claim schedule.has_started_by(cover.start) and schedule.has_settled_by(cover.end)
   claim schedule.keeps_free(old schedule, cover.end)
   claim every note: Note {
     schedule.times_played(note) == (old schedule).times_played(note)
