@@ -1,5 +1,8 @@
-// Where a list of cues takes each head, for proofs only.
-import ./head { Head, Travel }
+// The steps that a list of cues calls for, and where they take each head. This is for proofs only.
+// The planner is proved to go by it, and the timer to carry it out.
+import ./head { Head, Travel, forecasts_are_exact }
+import ./phase { ticks_to_step }
+import ./pitch { rate_of }
 import ./schedule { Cue }
 
 // Where a motor's head is once all of these cues are over.
@@ -19,4 +22,29 @@ pub spec fn head_during(start: Head, cue: Cue, steps: Size) -> Head {
 // Whether the head reverses on this step of the cue. Steps are numbered from 0.
 pub spec fn reverses(start: Head, cue: Cue, number: u32) -> Bool {
   head_during(start, cue, Int(number) + 1).heading != head_during(start, cue, number).heading
+}
+
+pub spec fn tick_of(cue: Cue, number: Int) -> Int {
+  cue.note.start + ticks_to_step(number, rate_of(cue.note.pitch))
+}
+
+// What one step does, in the terms that the timer has: the head as it is, and the time.
+pub proof fn one_step(start: Head, cue: Cue, number: u32) {
+  claim head_during(start, cue, Int(number) + 1)
+    == head_during(start, cue, number)
+      .turned_if(cue.turns and tick_of(cue, number) == cue.note.start)
+      .stepped()
+  claim (number + 1 < cue.note.steps()) == (tick_of(cue, number + 1) < cue.note.end)
+
+  forecasts_are_exact(start.turned_if(cue.turns), number)
+}
+
+// A head stays where its latest cue left it, whatever the other motors do.
+pub proof fn head_rests(travel: Travel, cues: [Cue], at: Size, count: Size) {
+  require at < count <= cues.size
+  require every later in at + 1..count { cues[later].motor != cues[at].motor }
+  claim head_after(travel, cues[at].motor, cues[..count])
+    == head_during(head_after(travel, cues[at].motor, cues[..at]), cues[at], cues[at].note.steps())
+
+  if at + 1 < count { head_rests(travel, cues, at, count - 1) }
 }

@@ -1,5 +1,6 @@
 // The one loop that drives every motor. Most ticks carry on no accumulator, so it leaps from each
 // carry to the next. The tests have the plain loop that visits every tick.
+import ./forecast { head_after, head_during, reverses, tick_of }
 import ./head { Head }
 import ./phase { Accumulator }
 import ./pitch { rate_of }
@@ -19,7 +20,7 @@ pub data Step {
   reversed: Bool,
 }
 
-type Run { cue: Cue, accumulator: Accumulator }
+type Run { cue: Cue, accumulator: Accumulator, at: ProofOnly<Size> }
 
 type Drive {
   head: Head,
@@ -38,26 +39,76 @@ const not_due = u32.max_value()
 
 pub type Timer {
   motors: ProofOnly<List<Motor>>,
-  waiting: [Cue],
+  cues: [Cue],
+  started: Size = 0,            // How many of the cues have started.
+  taken: ProofOnly<List<u32>>,  // How many steps each cue has had.
   drives: List<Drive>,
   due: List<u32>,  // The tick of each drive's next step, kept apart to be scanned as vectors.
 }
-  claim @drives.size == @motors.size
-  claim every motor, drive in @drives { drive.head.travel == @motors[motor].travel }
-  claim every motor, drive in @drives {
-    if drive.run is some(run) { run.cue.motor == motor }
+  claim every method { @motors == old @motors and @cues == old @cues }
+  claim rules.is_playable(@motors, @cues)
+  claim @drives.size == @due.size == @motors.size
+  claim @started <= @cues.size == @taken.size
+
+  // Each cue is waiting, running or over.
+  claim every at in @started..@cues.size { @taken[at] == 0 }
+  claim every at, cue in @cues[..@started] {
+    (@drives[cue.motor].run is some(run) and run.at == at) or @taken[at] == cue.note.steps()
   }
 
-  claim every method { @motors == old @motors }
+  // A running drive has the latest of its cues to have started.
+  claim every motor, drive in @drives {
+    if drive.run is some(run) {
+      run.at < @started
+        and run.cue == @cues[run.at]
+        and run.cue.motor == motor
+        and every later in run.at + 1..@started { @cues[later].motor != motor }
+    }
+  }
+
+  // Each drive is just where the forecast has it.
+  claim every motor, drive in @drives {
+    travel = @motors[motor].travel
+    match drive.run {
+      none => @due[motor] == not_due and drive.head == head_after(travel, motor, @cues[..@started])
+      some(run) => {
+        taken = @taken[run.at]
+        taken < run.cue.note.steps()
+          and @due[motor] == tick_of(run.cue, taken) < run.cue.note.end
+          and run.accumulator.is_on_step(taken, rate_of(run.cue.note.pitch))
+          and drive.head == head_during(head_after(travel, motor, @cues[..run.at]), run.cue, taken)
+      }
+    }
+  }
+
+// Whether every step that's due before that tick has been taken.
+pub spec fn Timer.has_reached(self, tick: Int) -> Bool {
+  every at, cue in @cues {
+    @taken[at] == cue.note.steps() or tick <= tick_of(cue, @taken[at])
+  }
+}
+
+// Whether this is the step that the forecast has next for one of the cues.
+spec fn Timer.is_next_of(self, at: Int, step: Step) -> Bool {
+  cue = @cues.get(at) else return false
+  number = @taken[at]
+  start = head_after(@motors[cue.motor].travel, cue.motor, @cues[..at])
+  number < cue.note.steps()
+    and step.cue == cue
+    and step.tick == tick_of(cue, number)
+    and step.position == head_during(start, cue, Int(number) + 1).position
+    and step.reversed == reverses(start, cue, number)
+}
 
 pub fn Timer.new(motors: [Motor], cues: [Cue]) -> Timer {
   proved require rules.is_playable(motors, cues)
   require every at in 1..cues.size { cues[at - 1].note.start <= cues[at].note.start }
-  claim result.motors == motors
+  claim result.motors == motors and result.cues == cues and result.taken.all(steps => steps == 0)
 
   Timer {
     motors: proof_only(motors),
-    waiting: cues,
+    cues,
+    taken: proof_only(cues.map(_ => u32(0))),
     drives: motors.map(motor => Drive { head: Head(motor.travel), run: none }),
     due: List.filled(motors.size, not_due),
   }
@@ -65,11 +116,28 @@ pub fn Timer.new(motors: [Motor], cues: [Cue]) -> Timer {
 
 // Takes every step that's due before that tick, in order of time and then of motor.
 pub fn Timer.run(edit self, until: Int, on_step: fn(Step)) {
+  claim @has_reached(until)
+
   while @next(until) is some(step) { on_step(step) }
 }
 
 // Takes the next step, if it's due before that tick.
 inline fn Timer.next(edit self, until: Int) -> Step? {
+  // The timer takes the steps that were forecast, each once, and no others.
+  claim match result {
+    none => @taken == old @taken
+    some(step) => any at in 0..@cues.size {
+      (old self).is_next_of(at, step)
+        and @taken == (old @taken).with_item_at(at, u32((old @taken)[at] + 1))
+    }
+  }
+
+  // It takes them in order of time, and leaves none that's due.
+  claim match result {
+    none => @has_reached(until)
+    some(step) => step.tick < until and @has_reached(step.tick)
+  }
+
   // The step that's heard and charted is within the travel that the shelf gave its motor.
   claim if result is some(step) {
     step.cue.motor < @motors.size and 0 <= step.position <= @motors[step.cue.motor].travel
@@ -93,11 +161,14 @@ inline fn Timer.next(edit self, until: Int) -> Step? {
   }
 
   loop {
+    invariant every motor, drive in @drives { drive.path == (old @drives)[motor].path }
+
     next_step = earliest(@due)
-    if @waiting.first() is some(cue) and cue.note.start <= next_step {
+    if @cues.get(@started) is some(cue) and cue.note.start <= next_step {
       @start(cue)
-      @waiting = @waiting[1..]
     } else if next_step < until {
+      // Nothing is due any sooner: neither a running drive's step, nor a waiting cue.
+      prove @has_reached(next_step)
       return @step(@due.find(next_step) else panic("the earliest tick is one of them"))
     } else {
       return none
@@ -106,20 +177,40 @@ inline fn Timer.next(edit self, until: Int) -> Step? {
 }
 
 simd fn earliest(due: [u32]) -> u32 {
+  claim every tick in due { result <= tick }
+  claim result == not_due or due.has(result)
+
   var first = not_due
   for tick in due { first = min(first, tick) }
   first
 }
 
 fn Timer.start(edit self, cue: Cue) {
+  proved require @cues.get(@started) == cue and cue.note.start <= @due[cue.motor]
   require @drives[cue.motor].run is none
 
-  @drives[cue.motor].run = Run { cue, accumulator: Accumulator(rate_of(cue.note.pitch)) }
+  @drives[cue.motor].run = Run {
+    cue,
+    accumulator: Accumulator(rate_of(cue.note.pitch)),
+    at: proof_only(@started),
+  }
+
   @due[cue.motor] = u32(cue.note.start)
+  @started += 1
 }
 
 fn Timer.step(edit self, motor: Size) -> Step {
   claim never allocates
+  claim if (old self).has_reached(result.tick) { @has_reached(result.tick) }
+  claim result.cue.motor == motor and result.tick == (old @due)[motor]
+  claim (old @drives)[motor].run is some(run)
+    and (old self).is_next_of(run.at, result)
+    and @taken == (old @taken).with_item_at(run.at, u32((old @taken)[run.at] + 1))
+
+  claim every at, moved in @drives {
+    path = (old @drives)[at].path
+    if at == motor { moved.path == path + [result.position] } else { moved.path == path }
+  }
 
   // The step that's heard and charted is a single one, and is on the track.
   claim 0 <= result.position <= (old @drives)[motor].head.travel
@@ -129,6 +220,10 @@ fn Timer.step(edit self, motor: Size) -> Step {
   edit drive = @drives[motor]
   edit run = drive.run else panic("only a running drive is due")
   cue = run.cue
+  spec travel = @motors[motor].travel
+  proof forecast.one_step(head_after(travel, motor, @cues[..run.at]), cue, @taken[run.at])
+  proof forecast.head_rests(travel, @cues, run.at, @started)
+  @taken = proof_only(@taken.with_item_at(run.at, u32(@taken[run.at] + 1)))
   heading = drive.head.heading
   drive.head = drive.head.turned_if(cue.turns and now == cue.note.start).stepped()
   drive.path = proof_only(drive.path + [drive.head.position])
