@@ -116,6 +116,7 @@ pub fn Timer.new(motors: [Motor], cues: [Cue]) -> Timer {
 
 // Takes every step that's due before that tick, in order of time and then of motor.
 pub fn Timer.run(edit self, until: Int, on_step: fn(Step)) {
+  proved require until <= not_due
   claim @has_reached(until)
 
   while @next(until) is some(step) { on_step(step) }
@@ -123,6 +124,10 @@ pub fn Timer.run(edit self, until: Int, on_step: fn(Step)) {
 
 // Takes the next step, if it's due before that tick.
 inline fn Timer.next(edit self, until: Int) -> Step? {
+  proved require until <= not_due
+  claim never panics
+  claim terminates
+
   // The timer takes the steps that were forecast, each once, and no others.
   claim match result {
     none => @taken == old @taken
@@ -162,6 +167,8 @@ inline fn Timer.next(edit self, until: Int) -> Step? {
 
   loop {
     invariant every motor, drive in @drives { drive.path == (old @drives)[motor].path }
+
+    decreases @cues.size - @started
 
     next_step = earliest(@due)
     if @cues.get(@started) is some(cue) and cue.note.start <= next_step {
