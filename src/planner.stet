@@ -1,5 +1,6 @@
 // Turns a score into cues for the motors.
 import ./lookahead
+import ./rules
 import ./schedule { Schedule }
 import ./score { Note, is_loud }
 import ./seeking { Cover }
@@ -17,6 +18,11 @@ pub type Plan {
 }
   claim every note in @sounding { note.start <= @now < note.end }
   claim @schedule.has_started_by(@now) and @schedule.has_settled_by(@now)
+
+  // From now on, the notes that count as sounding are as loud as those that were really scheduled.
+  claim every tick in @now..max_tick {
+    @sounding.sum(note => rules.power_of(note, tick)) == rules.power_at(@schedule.cues, tick)
+  }
 
 pub fn plan(motors: [Motor], notes: [Note]) -> Plan {
   claim result.schedule.motors == motors

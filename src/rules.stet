@@ -80,3 +80,27 @@ pub spec fn is_as_clean(head: Head, cue: Cue, rival: Head) -> Bool {
     }
   }
 }
+
+// Idle heads move only during loud passages.
+pub spec fn seeks_are_covered(cues: [Cue]) -> Bool {
+  every cue in cues {
+    if cue.purpose is :seek { is_loud_during(cues, cue.note.start, cue.note.end) }
+  }
+}
+
+pub spec fn is_loud_during(cues: [Cue], start: Int, end: Int) -> Bool {
+  every tick in start..end { is_loud_at(cues, tick) }
+}
+
+// Whether the notes that are played at that tick have the power of one fortissimo note.
+pub spec fn is_loud_at(cues: [Cue], tick: Int) -> Bool { power_at(cues, tick) >= 112 * 112 }
+
+pub spec fn power_at(cues: [Cue], tick: Int) -> Int {
+  cues.sum(cue => if cue.purpose is :play { power_of(cue.note, tick) } else { 0 })
+}
+
+pub spec fn power_of(note: Note, tick: Int) -> Int {
+  claim result >= 0
+
+  if note.start <= tick < note.end { note.loudness * note.loudness } else { 0 }
+}

@@ -2,7 +2,7 @@
 import ./forecast { head_after }
 import ./player { Player }
 import ./rules
-import ./score { Note, is_loud }
+import ./score { Note }
 import ./shelf { Motor }
 
 // A motor runs either to play a note of the score, or to reposition its head.
@@ -39,6 +39,7 @@ pub type Schedule {
 
   claim rules.is_playable(@motors, @cues)
   claim rules.long_notes_fit(@motors, @cues)
+  claim rules.seeks_are_covered(@cues)
 
 pub fn Schedule.new(motors: [Motor]) -> Schedule {
   claim result.motors == motors and result.cues == []
@@ -82,15 +83,10 @@ pub fn Schedule.play(edit self, motor: Size, note: Note) {
   @add(Cue { motor, note, turns: @players[motor].should_turn(note) })
 }
 
-pub fn Schedule.seek(edit self, cue: Cue, sounding: ProofOnly<[Note]>) {
+pub fn Schedule.seek(edit self, cue: Cue) {
   proved require cue.purpose is :seek and @has_started_by(cue.note.start)
   proved require cue.motor < @players.size and @players[cue.motor].can_take(cue.note)
-
-  // Loud music covers the seek from beginning to end.
-  proved require is_loud(sounding)
-  proved require every note in sounding {
-    note.start <= cue.note.start and cue.note.end <= note.end
-  }
+  proved require rules.is_loud_during(@cues, cue.note.start, cue.note.end)
 
   @add(cue)
 }
@@ -100,6 +96,10 @@ fn Schedule.add(edit self, cue: Cue) {
   proved require cue.motor < @players.size and @players[cue.motor].can_take(cue.note)
   proved require if cue.purpose is :play and rules.is_long(cue.note) {
     rules.fits_best(@motors, @cues, cue)
+  }
+
+  proved require if cue.purpose is :seek {
+    rules.is_loud_during(@cues, cue.note.start, cue.note.end)
   }
 
   @players[cue.motor].perform(cue.note, cue.turns)

@@ -5,8 +5,9 @@
 import ./phase
 import ./pitch { Pitch, Range, rate_of }
 import ./player { Player }
+import ./rules
 import ./schedule { Cue, Schedule }
-import ./score { Note, is_loud }
+import ./score { Note }
 import ./ticks { Tick }
 
 const seek_loudness = 12
@@ -16,21 +17,20 @@ pub data Cover { start: Tick, end: Tick, sounding: [Note] } where start < end
 
 pub fn reposition(edit schedule: Schedule, cover: Cover, upcoming: [Note]) {
   proved require schedule.has_started_by(cover.start) and schedule.has_settled_by(cover.start)
-  proved require is_loud(cover.sounding)
-  proved require every note in cover.sounding {
-    note.start <= cover.start and cover.end <= note.end
-  }
+  proved require rules.is_loud_during(schedule.cues, cover.start, cover.end)
 
   claim schedule.has_started_by(cover.start) and schedule.has_settled_by(cover.end)
   claim schedule.keeps_free(old schedule, cover.end)
+  claim every tick: Tick {
+    rules.power_at(schedule.cues, tick) == rules.power_at(old schedule.cues, tick)
+  }
+
   claim every note: Note {
     schedule.times_played(note) == (old schedule).times_played(note)
   }
 
   for motor in 0..schedule.players.size {
-    if propose(motor, schedule.players[motor], cover, upcoming) is some(cue) {
-      schedule.seek(cue, proof_only(cover.sounding))
-    }
+    if propose(motor, schedule.players[motor], cover, upcoming) is some(cue) { schedule.seek(cue) }
   }
 }
 
