@@ -7,7 +7,11 @@ import ./seeking { Cover }
 import ./shelf { Motor }
 import ./ticks { Tick, max_tick }
 
-pub data Passage { start: Tick, end: Tick }
+pub data Passage { start: Tick, end: Tick } where start < end
+
+spec fn is_within(passages: [Passage], tick: Int) -> Bool {
+  any passage in passages { passage.start <= tick < passage.end }
+}
 
 pub type Plan {
   pub readonly schedule: Schedule,
@@ -24,8 +28,15 @@ pub type Plan {
     @sounding.sum(note => rules.power_of(note, tick)) == rules.power_at(@schedule.cues, tick)
   }
 
+  claim every note in @left_out { rules.has_no_motor(@schedule.motors, @schedule.cues, note) }
+
+  // The passages that the chart shades are just the loud ones.
+  claim every tick in 0..max_tick {
+    is_within(@loud_passages, tick) == (tick < @now and rules.is_loud_at(@schedule.cues, tick))
+  }
+
 pub fn plan(motors: [Motor], notes: [Note]) -> Plan {
-  claim result.schedule.motors == motors
+  claim result.schedule.motors == motors and result.now == max_tick
 
   // Every note is either scheduled just as it was written, or listed as left out, exactly once.
   claim every written: Note {
@@ -63,6 +74,7 @@ fn Plan.advance(edit self, until: Tick, remaining: [Note]) {
 
   while @now < until {
     end = min(until, @sounding.map(note => note.end).min() else until)
+    prove every tick in @now..end { rules.is_loud_at(@schedule.cues, tick) == is_loud(@sounding) }
     if is_loud(@sounding) {
       cover = Cover { start: @now, end, sounding: @sounding }
       seeking.reposition(edit @schedule, cover, lookahead.window(remaining, @now))
@@ -75,6 +87,10 @@ fn Plan.advance(edit self, until: Tick, remaining: [Note]) {
 }
 
 fn extend_passages(edit passages: List<Passage>, next: Passage) {
+  claim every tick in 0..max_tick {
+    is_within(passages, tick) == (is_within(old passages, tick) or next.start <= tick < next.end)
+  }
+
   if edit passages.last() is some(last) and last.end == next.start {
     last.end = next.end
   } else {

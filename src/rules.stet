@@ -104,3 +104,10 @@ pub spec fn power_of(note: Note, tick: Int) -> Int {
 
   if note.start <= tick < note.end { note.loudness * note.loudness } else { 0 }
 }
+
+// A note is left out only if every motor that reaches it is playing another.
+pub spec fn has_no_motor(motors: [Motor], cues: [Cue], note: Note) -> Bool {
+  every at, motor in motors {
+    if reaches(motor, note.pitch) { is_busy(at, cues, note.start) }
+  }
+}
