@@ -40,6 +40,15 @@ fn main() -> u8 {
 }
 
 fn run(options: Options) {
+  // The motors that are planned for and played are those that were read from the shelf.
+  claim before planner.plan(planned, _) {
+    any shelf.parse(_) returned listed { planned == listed }
+  }
+
+  claim before perform(played, _, _, _) {
+    any shelf.parse(_) returned listed { played == listed }
+  }
+
   refuse_overwrites(options)
   score = load(options.score, bytes => {
     if midi.is_midi(bytes) { midi.parse(bytes) } else { notation.parse(bytes) }
@@ -70,7 +79,7 @@ fn run(options: Options) {
 fn names_stdout(name: Str?) -> Bool { name is some("-" | "/dev/stdout" | "/dev/fd/1") }
 
 fn perform(motors: [Motor], cues: [Cue], end: Tick, audio: cli.FileOrDash?) -> Trail {
-  proved require rules.is_playable(motors, cues)
+  proved require rules.are_kept(motors, cues, end)
 
   target = audio else return performance.mime(motors, cues, end)
   var trail: Trail? = none

@@ -11,16 +11,17 @@ import ./wav
 
 // Moves the heads without making any sound.
 pub fn mime(motors: [Motor], cues: [Cue], end: Tick) -> Trail {
-  proved require rules.is_playable(motors, cues)
+  proved require rules.are_kept(motors, cues, end)
 
   var timer = Timer(motors, cues), trail = Trail(motors.size, end)
   timer.run(end, step => trail.add(step))
+  timer.finish()
   trail
 }
 
 // Passes a WAV file to `write`, a block at a time, so a long score takes no more memory.
 pub fn record<E>(motors: [Motor], cues: [Cue], end: Tick, write: fn([u8]) fails E) -> Trail {
-  proved require rules.is_playable(motors, cues)
+  proved require rules.are_kept(motors, cues, end)
 
   length = end + click_ticks  // The last step has time to die away.
   write(wav.header(length))
@@ -37,5 +38,6 @@ pub fn record<E>(motors: [Motor], cues: [Cue], end: Tick, write: fn([u8]) fails 
     write(block[..count * bytes_per_tick])
   }
 
+  timer.finish()
   trail
 }

@@ -37,6 +37,9 @@ pub type Plan {
 
 pub fn plan(motors: [Motor], notes: [Note]) -> Plan {
   claim result.schedule.motors == motors and result.now == max_tick
+  claim every end: Tick {
+    if notes.all(note => note.end <= end) { result.is_over_by(end) }
+  }
 
   // Every note is either scheduled just as it was written, or listed as left out, exactly once.
   claim every written: Note {
@@ -51,6 +54,10 @@ pub fn plan(motors: [Motor], notes: [Note]) -> Plan {
       planned.mentions(written) == queue[..at].count(done => done == written)
     }
 
+    invariant every end: Tick {
+      if notes.all(each => each.end <= end) { planned.is_over_by(end) }
+    }
+
     planned.advance(note.start, queue[at..])
     planned.assign(note, lookahead.window(queue[at + 1..], note.start))
   }
@@ -63,10 +70,18 @@ spec fn Plan.mentions(self, written: Note) -> Int {
   @left_out.count(note => note == written) + @schedule.times_played(written)
 }
 
+spec fn Plan.is_over_by(self, end: Int) -> Bool {
+  @sounding.all(note => note.end <= end) and @schedule.cues.all(cue => cue.note.end <= end)
+}
+
 // Lets time pass up to the next note, and repositions heads wherever it's loud.
 fn Plan.advance(edit self, until: Tick, remaining: [Note]) {
   proved require @now <= until
   claim @now == until
+  claim every end: Tick {
+    if (old self).is_over_by(end) { @is_over_by(end) }
+  }
+
   claim every written: Note { @mentions(written) == (old self).mentions(written) }
 
   // No seek is still going when the next note is due.

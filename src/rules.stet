@@ -19,6 +19,14 @@ pub spec fn is_busy(motor: Int, cues: [Cue], tick: Int) -> Bool {
   }
 }
 
+// What has to be true of any cues that are performed, for a score that ends at that tick.
+pub spec fn are_kept(motors: [Motor], cues: [Cue], end: Int) -> Bool {
+  is_playable(motors, cues)
+    and long_notes_fit(motors, cues)
+    and seeks_are_covered(cues)
+    and cues.all(cue => cue.note.end <= end)
+}
+
 // What the timer needs of its cues.
 pub spec fn is_playable(motors: [Motor], cues: [Cue]) -> Bool {
   are_in_range(motors, cues) and are_in_order(cues) and never_overlap(cues)

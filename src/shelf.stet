@@ -35,6 +35,10 @@ pub fn parse(text: [u8]) -> List<Motor> {
 }
 
 fn parse_motor(words: [[u8]]) -> Motor {
+  claim if succeeds {
+    words.size == 6 and words[4].parse_digits(10) == result.travel
+  }
+
   [name, kind, low, high, travel, click] = words
     else fail Mistake { message: "expected NAME KIND LOWEST HIGHEST TRAVEL CLICK" }
 

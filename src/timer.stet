@@ -88,6 +88,10 @@ pub spec fn Timer.has_reached(self, tick: Int) -> Bool {
   }
 }
 
+pub spec fn Timer.has_finished(self) -> Bool {
+  every at, cue in @cues { @taken[at] == cue.note.steps() }
+}
+
 // Whether this is the step that the forecast has next for one of the cues.
 spec fn Timer.is_next_of(self, at: Int, step: Step) -> Bool {
   cue = @cues.get(at) else return false
@@ -118,8 +122,14 @@ pub fn Timer.new(motors: [Motor], cues: [Cue]) -> Timer {
 pub fn Timer.run(edit self, until: Int, on_step: fn(Step)) {
   proved require until <= not_due
   claim @has_reached(until)
+  claim if @cues.all(cue => cue.note.end <= until) { @has_finished() }
 
   while @next(until) is some(step) { on_step(step) }
+}
+
+// Does nothing as it runs, but has its caller prove that no cue was cut short.
+pub fn Timer.finish(self) {
+  proved require @has_finished()
 }
 
 // Takes the next step, if it's due before that tick.
