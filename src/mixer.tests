@@ -1,5 +1,8 @@
-import ./samples { motor_of, note_at }
+import ./performance
+import ./planner
+import ./samples { motor_of, note_at, steps_of }
 import ./schedule { Cue }
+import ./shelf
 
 fn step_at(tick: Int, reversed: Bool, motor: Size = 0) -> Step {
   cue = Cue { motor, note: note_at(0, 1000), turns: false }
@@ -46,4 +49,50 @@ test "a thousand steps at once don't clip or wrap" {
   one = heard([motor_of(9)], [step_at(0, true)])
   many = heard([motor_of(9)], List.filled(1000, step_at(0, true)))
   for at, level in many { expect level.abs() < 32_767 and level * one[at] >= 0 }
+}
+
+// The whole mix at once, with no blocks, and with left and right in turn.
+fn plain_mix(motors: [Motor], steps: [Step], length: Size) -> List<F64> {
+  timbres = motors.map(motor => Timbre(motor.kind))
+  var levels = List.filled(2 * length, 0.0)
+  for step in steps {
+    (motor, note) = (step.cue.motor, step.cue.note)
+    timbre = timbres[motor]
+    knock_gain = F64(timbre.gains[note.pitch] * envelope(note, step.tick))
+    var sounds: List<(List<F32>, F64)> = [(timbre.steps[step.lateness], knock_gain)]
+    if step.reversed {
+      sounds.push((timbre.click, 0.006 * F64(motors[motor].click)))
+    }
+
+    place = 0.15 + 0.7 * (F64(motor) + 0.5) / F64(motors.size)
+    for side, pan in [(1.0 - place).sqrt(), place.sqrt()] {
+      for (sound, gain) in sounds {
+        for age, sample in sound {
+          levels[2 * (step.tick + age) + side] += pan * gain * F64(sample)
+        }
+      }
+    }
+  }
+
+  levels.map(level => 32_000.0 * level / (1.0 + level * level).sqrt())
+}
+
+test "the recording is the plain mix of every step, on each motor's own sounds" {
+  motors = shelf.parse("a floppy C1 B2 20 10\nb disc C3 B4 90 100\nc scanner C5 B5 400 55")
+
+  // The notes begin on either side of the start of a block.
+  notes = [(-1, 45), (0, 69), (1, 81)].map(((offset, pitch)) => {
+    Note { start: block_ticks + offset, end: 20_000 + 200 * (pitch - 45), pitch, loudness: 112 }
+  })
+
+  cues = planner.plan(motors, notes).schedule.cues
+  expect cues.any(cue => cue.purpose is :seek)
+  var audio = List<u8>()
+  _ = performance.record(motors, cues, 27_200, bytes => audio.extend(bytes))
+  levels = audio[44..].load_le16s(sample => F64(i16.wrap(sample)))
+  expected = plain_mix(motors, steps_of(motors, cues), 27_200 + click_ticks)
+  expect levels.size == expected.size
+
+  // A sample is cut to a whole number, and is added up in 32-bit floats.
+  for at, level in levels { expect (level - expected[at]).abs() < 1.1 }
 }

@@ -3,7 +3,7 @@
 import random
 import ./notation
 import ./planner
-import ./samples { Concert, concert_end }
+import ./samples { Concert, concert_end, steps_of }
 import ./score { Note }
 import ./shelf
 import ./timer { Step }
@@ -123,11 +123,11 @@ fn recorded(motors: [Motor], cues: [Cue]) -> List<u32> {
 
 // Goes by the positions alone, and not by what the steps say of themselves.
 fn reversal_ticks(motors: [Motor], cues: [Cue], motor: Size) -> List<Int> {
-  var timer = Timer(motors, cues), position = 0, direction = 1, reversals = List<Int>()
-  timer.run(concert_end, step => if step.cue.motor == motor {
+  var position = 0, direction = 1, reversals = List<Int>()
+  for step in steps_of(motors, cues).filter(step => step.cue.motor == motor) {
     if step.position - position != direction { reversals.push(step.tick) }
     (position, direction) = (step.position, step.position - position)
-  })
+  }
 
   reversals
 }

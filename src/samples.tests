@@ -2,8 +2,11 @@
 import ./head { Head, Travel }
 import ./pitch { Pitch, Range }
 import ./player { Player }
+import ./schedule { Cue }
 import ./score { Dynamic, Note }
 import ./shelf { Motor }
+import ./ticks
+import ./timer { Step, Timer }
 
 // Times are in milliseconds. The default pitch is A2, which takes 110 steps a second.
 pub fn note_at(start: Int, end: Int, pitch: Pitch = 45) -> Note {
@@ -17,6 +20,12 @@ pub fn motor_of(travel: Travel, high: Pitch = 127) -> Motor {
 // A free player whose head has taken that many steps from home.
 pub fn player_at(steps: Size, travel: Travel, high: Pitch = 127) -> Player {
   Player { ..Player(motor_of(travel, high)), head: Head(travel).after(steps) }
+}
+
+pub fn steps_of(motors: [Motor], cues: [Cue]) -> List<Step> {
+  var timer = Timer(motors, cues), steps = List<Step>()
+  timer.run(ticks.max_tick, step => steps.push(step))
+  steps
 }
 
 // Generated concerts. The numbers are small, so that notes often collide and tracks run out.
