@@ -19,3 +19,8 @@ test "a name can't break the picture" {
 test "the time axis reaches the end of the longest score" {
   expect svg([], Trail(0, ticks.max_tick), []).contains(">360:00</text>")
 }
+
+test "a loud passage shades every column that it touches" {
+  picture = svg([], Trail(0, 12_000), [Passage { start: 19, end: 31 }])
+  expect picture.contains("<rect x=\"{left + 1}\" y=\"56\" width=\"3\" ")
+}

@@ -104,3 +104,29 @@ test "an output can't overwrite an input, or the other output" with scenarios {
 test "whatever fails, the audio is whole or isn't there" with scenarios {
   with_tool(() => check_all_or_nothing("empty --audio out.wav"))
 }
+
+// The bass goes out to 110 in the first second. In the second, under the one loud note, it runs on
+// to 200 and one step back. The chart has 400 pixels to the second.
+test "a seek and its cover are shown in the report and the chart" with scenarios {
+  with_tool(() => {
+    write_file("duo", "treble scanner C5 C7 9999 30\nbass floppy C1 A4 200 30")
+    write_file("song", "tempo 60\na: A2\nb: ff r A5 r")
+    expect run_command("song --shelf duo --chart song.svg").stdout == """
+      motor   notes  seeks  clicks  head position
+      treble      1      0       0  ▁▁▁▁▁▁▁▁▁▁▁▁▁▁▁▁▁▁▁▁▁▁▁▁▁▁▂▂▂▂▂▂▂▂▂▂▂▂▂▂▂▂▂▂
+      bass        1      1       1  ▁▂▂▂▂▃▃▃▃▄▄▄▄▅▅▆▇███████████████████████████
+
+      Played 2 of 2 notes in 0:03.00.
+
+      """
+
+    picture = read_file("song.svg") else panic("there's no chart")
+    expect picture.contains(`<rect x="590" y="56" width="400" `)
+    bass = picture.cut_text(">bass</text>").1 else panic("the bass has no lane")
+    [_, _, seeking, playing, clicks] =
+      bass.split_text(`<path d="`).list() else panic("a lane has four paths")
+    expect playing.starts_with("M0 56L") and playing.cut('"').0.ends_with(" 25.2")
+    expect seeking.starts_with("M400 25.2L") and seeking.cut('"').0.ends_with(" 0.2")
+    expect clicks.cut('"').0 == "M481 60v3"
+  })
+}

@@ -1,4 +1,6 @@
-import ./samples { note_at }
+import ./performance
+import ./planner
+import ./samples { Concert, concert_end, note_at, steps_of }
 import ./schedule { Cue }
 
 test "a column keeps the extremes of a bounce, and a still head stays where it was" {
@@ -16,4 +18,29 @@ test "a column keeps the extremes of a bounce, and a still head stays where it w
 test "every tick has a column" (end: Tick) {
   trail = Trail(0, end)
   expect trail.column_count * trail.column_ticks >= end
+}
+
+fn plain_column(steps: [Step]) -> Column? {
+  positions = steps.map(step => u32(step.position))
+  Column {
+    last: try positions.last(),
+    low: try positions.min(),
+    high: try positions.max(),
+    purpose: if steps.all(step => step.cue.purpose is :seek) { :seek } else { :play },
+    has_click: steps.any(step => step.reversed),
+  }
+}
+
+// A longer score has wider columns, in which notes and seeks meet.
+test "each column sums up the steps that were taken in it" (concert: Concert, silence: u8) {
+  motors = concert.motors()
+  cues = planner.plan(motors, concert.notes()).schedule.cues
+  trail = performance.mime(motors, cues, concert_end * (1 + Int(silence)))
+  all_steps = steps_of(motors, cues)
+  for motor, lane in trail.lanes {
+    steps = all_steps.filter(step => step.cue.motor == motor)
+    by_column = steps.group_by(step => step.tick / trail.column_ticks)
+    for at, column in lane.columns { expect column == plain_column(by_column.get(at) else []) }
+    expect lane.clicks == steps.count(step => step.reversed)
+  }
 }
