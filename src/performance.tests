@@ -3,7 +3,7 @@
 import random
 import ./notation
 import ./planner
-import ./samples { Concert, concert_end, steps_of }
+import ./samples { Concert, concert_end, motor_of, steps_of }
 import ./score { Note }
 import ./shelf
 import ./timer { Step }
@@ -103,6 +103,22 @@ test "ragged ones on the standard shelf do too" (seed: u32) {
   })
 
   audit(shelf.parse(shelf.standard), notes)
+}
+
+test "so do the extremes of pitch, length and travel, at the very end of the longest score" (
+  seed: u32,
+) {
+  var rng = random.new(seed)
+  travels = [1, 2, 6271, 6272, (1 << 32) - 1]  // Half a second of the top pitch is 6,272 steps.
+  lengths = [1, 2, 23_999, 24_000]
+  motors = List.filled_by(3, _ => motor_of(travels[rng.below(travels.size)]))
+  notes = List.filled_by(8, _ => {
+    end = ticks.max_tick - 24_000 * rng.below(3) - rng.below(2)
+    start = end - lengths[rng.below(lengths.size)]
+    Note { start, end, pitch: 127 * rng.below(2), loudness: 111 + rng.below(2) }
+  })
+
+  audit(motors, notes)
 }
 
 const demo: [u8] = embed "../scores/mountain-king.score"

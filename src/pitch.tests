@@ -20,3 +20,11 @@ test "a hundred seconds of a note have the steps that a tuning table gives" {
   (pitch, steps) = each((21, 2750), (60, 26_163), (69, 44_000), (108, 418_601))
   expect (phase.steps_in(100 * ticks_per_second, rate_of(pitch)) - steps).abs() <= 1
 }
+
+test "every pitch is a semitone above the last, and in tune with A4" {
+  for pitch in 1..128 {
+    expect (F64(rate_of(pitch)) / F64(rate_of(pitch - 1)) - 1.059_463_094).abs() < 0.000_002
+  }
+
+  expect rate_of(69) == 440 * full_turn / 48_000
+}

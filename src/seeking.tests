@@ -1,5 +1,6 @@
 import ./notation
 import ./planner
+import ./samples { note_at }
 import ./shelf
 
 // What a bass motor does, while a treble motor covers for it or doesn't.
@@ -36,4 +37,8 @@ test "a seek gives way to a note" {
 test "a seek quietly doubles the note that covers it" {
   seek = bass_cues("a: A2\nb: ff E6:2")[1]
   expect pitch.name_of(seek.note.pitch) == "E4" and seek.note.loudness < 16
+}
+
+test "a head that reaches no note of the chord seeks at its highest pitch" {
+  expect disguise(Range { low: 60, high: 62 }, [note_at(0, 100, pitch: 69)]) == 62
 }

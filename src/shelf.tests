@@ -1,3 +1,5 @@
+import ./pitch { name_of }
+
 test "a shelf has a motor on each line" {
   expect parse("\u{feff}# mine\r\n\r\nold floppy C#2 A4 80 25 # noisy\r\n") == [
     Motor { name: "old", kind: :floppy, range: Range { low: 37, high: 69 }, travel: 80, click: 25 },
@@ -26,3 +28,16 @@ test refusal {
 }
 
 expect refusal("a disc C2 A4 80 9\n".repeat(2)) == "line 2: two motors are named a"
+
+data Sketch { kind: Kind, range: Range, travel: Travel, click: Percent }
+
+test "any shelf reads back as it was written" (first: Sketch, others: List<Sketch>) {
+  var motors = List<Motor>(), text = ""
+  for at, sketch in [first] + others {
+    Sketch { kind, range, travel, click } = sketch
+    motors.push(Motor { name: "m{at}", kind, range, travel, click })
+    text.add("m{at} {kind.name} {name_of(range.low)} {name_of(range.high)} {travel} {click}\n")
+  }
+
+  expect parse(text) == motors
+}
