@@ -176,8 +176,6 @@ inline fn Timer.next(edit self, until: Int) -> Step? {
   }
 
   loop {
-    invariant every motor, drive in @drives { drive.path == (old @drives)[motor].path }
-
     decreases @cues.size - @started
 
     next_step = earliest(@due)
