@@ -15,6 +15,16 @@ test "a column keeps the extremes of a bounce, and a still head stays where it w
   expect lane.positions()[..3] == [0, 2, 2] and lane.clicks == 1
 }
 
+test "a column with both a note and a seek shows the note" {
+  var trail = Trail(1, 12_000)
+  for at, purpose in each([Purpose.seek, :play], [Purpose.play, :seek]) {
+    cue = Cue { motor: 0, note: note_at(0, 250), turns: false, purpose }
+    trail.add(Step { cue, tick: at, lateness: 0, position: at + 1, reversed: false })
+  }
+
+  expect trail.lanes[0].columns[0]?.purpose == :play
+}
+
 test "every tick has a column" (end: Tick) {
   trail = Trail(0, end)
   expect trail.column_count * trail.column_ticks >= end
