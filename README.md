@@ -62,15 +62,28 @@ To see how two drives cope:
 On one core, six hours of six-part music (296,000 notes) took about 10 seconds and 50 MB.
 
 ## What's proved
-- No head is ever beyond its travel, and each step moves it by exactly one.
-- The schedule never gives a motor two things to do at once, or a pitch outside its range.
-- A long note goes to a motor that can finish it without reversing, if one that reaches it is free. Failing that, it goes to one that only has to turn as the note begins, if there is one. This is proved of the planner's forecast of the heads. That the timer takes just the steps that were forecast is only tested.
-- Every note that was read is either scheduled as written or listed as left out, exactly once. It's left out only if no free motor reaches it.
-- A seek is only scheduled under notes that the planner counts as sounding and loud, and is over by the time that the next note is due. That those notes really are playing is only tested.
+These hold for any motors and notes, from the point where they've been read to the steps that the timer hands out. [src/rules.stet](src/rules.stet) states the rules, and [src/forecast.stet](src/forecast.stet) the steps that a list of cues calls for.
+
+**The plan**
+- No motor is given two things to do at once, or a pitch outside the range that the shelf gave it.
+- A note of half a second or more is played without a reversal, if any free motor that reaches it has the room ahead. Failing that, it reverses only as it begins, if any has the room behind. Notes that start together choose in turn, and a motor that one has taken isn't free for the rest. That the longest chooses first is only tested.
+- Every note is either scheduled as written or listed as left out, exactly once. It's left out only if every motor that reaches it is playing another note of the score. A seek never makes a motor busy, for this rule or the one above.
+- On every tick of a seek, the notes that are really scheduled have the power of a fortissimo note. The passages that are passed to the chart for shading are just those loud ticks.
+
+**The performance**
+- The timer is given its cues in order, with the motors that were read from the shelf, and runs until every cue is over.
+- It takes exactly the steps that were forecast: each once, in order of time, on its own tick, and with the position and the reversal that the plan went by. So the rules above hold of the real steps. Taking a step never panics or hangs.
+- A note's steps begin on its first tick, and keep to its pitch's rate up to its end with no drift. That each rate is the right one for its pitch is only tested.
+- Each step moves one head by exactly one, and no head is ever beyond the travel that the shelf gave its motor.
+- A step is a reversal exactly when the head moves the other way from its last step. Given a reversal, the mixer adds one click for that motor and tick, and the report's count goes up by one. Given any other step, neither happens. That every step gets from the timer to them, and how a click sounds, are only tested.
 
 ## What's only tested
-- The timer is compared with a plain loop that visits every tick.
-- Generated performances and the demo are audited against the rules in [NOTES.md](NOTES.md), from the steps that were really taken. That covers the thresholds for long and loud too.
-- Examples cover the three file readers, the lookahead's choices, the clicks, the report and the charts. The built program's audio is measured for pitch and loudness.
+- **Reading.** Examples cover the text and MIDI readers, and generated shelves are read back. Of the readers, it's only proved that a motor's travel is the number on its line.
+- **Choosing.** Examples cover the lookahead's choices, and when and where a head seeks. A planner that never moved an idle head would pass the proofs.
+- **Timing.** The timer is compared with a plain loop that visits every tick, which also covers the fractions of a tick. Every pitch is checked against equal temperament.
+- **Sound.** A recording is compared with a plain mix of its steps, and its clicks are matched with the heads' changes of direction. The built program's audio is measured for pitch and loudness.
+- **Charts and the report.** Each column of the chart's data is compared with the steps that were taken in it. Examples cover the drawing and the report's text.
 
-The timer also checks, as it runs, that its cues are in order and that it never starts a motor that's still running.
+Apart from the proofs, generated performances and the demo are audited against the rules in [NOTES.md](NOTES.md), from the steps that were really taken.
+
+Outside the timer's steps, the heads and the accumulators, indexes and arithmetic may be checked at run time, where a bug would stop the program.
