@@ -71,7 +71,7 @@ These hold for any motors and notes, from the point where they've been read to t
 - On every tick of a seek, the notes that are really scheduled have the power of a fortissimo note. The passages that are passed to the chart for shading are just those loud ticks.
 
 **The performance**
-- The timer is given its cues in order, with the motors that were read from the shelf, and runs until every cue is over.
+- The plan is made for the score and the shelf that were read. The timer is given the same motors and all of the plan's cues, in order, and runs until every cue is over.
 - It takes exactly the steps that were forecast: each once, in order of time, on its own tick, and with the position and the reversal that the plan went by. So the rules above hold of the real steps. Taking a step never panics or hangs.
 - A note's steps begin on its first tick, and keep to its pitch's rate up to its end with no drift. That each rate is the right one for its pitch is only tested.
 - Each step moves one head by exactly one, and no head is ever beyond the travel that the shelf gave its motor.

@@ -13,6 +13,7 @@ import ./rules
 import ./schedule { Cue }
 import ./shelf { Motor }
 import ./ticks { Tick }
+import ./timer
 import ./trail { Trail }
 
 // Plays a score on the motors of simulated disk drives and scanners.
@@ -40,13 +41,19 @@ fn main() -> u8 {
 }
 
 fn run(options: Options) {
-  // The motors that are planned for and played are those that were read from the shelf.
+  // What's planned is the whole score that was read, on the shelf that was read.
   claim before planner.plan(planned, _) {
     any shelf.parse(_) returned listed { planned == listed }
   }
 
-  claim before perform(played, _, _, _) {
-    any shelf.parse(_) returned listed { played == listed }
+  claim before planner.plan(_, notes) {
+    (any midi.parse(_) returned music { notes == music.notes })
+      or any notation.parse(_) returned music { notes == music.notes }
+  }
+
+  // The timer gets the same motors, and every cue of the plan.
+  claim before timer.Timer.new(played, given) {
+    any planner.plan(planned, _) returned made { played == planned and given == made.schedule.cues }
   }
 
   refuse_overwrites(options)
