@@ -26,6 +26,10 @@ test "a head that's near home goes back only for a note that it can see coming" 
   expect bass_runs("a: A2:1/2 r:3 A2:3/2\nb: ff E5") == "play 55, play 165"
 }
 
+test "a head sees a long note coming from under one held note" {
+  expect bass_runs("a: A2:1/2 r:4 A2:3/2\nb: ff E5:4") == "play 55, turn seek 56, play 165"
+}
+
 test "a seek stops when the music does, and goes on with the next loud note" {
   expect bass_runs("a: A2\nb: ff r A5:1/8 r:1 A5") == "play 110, seek 54, seek 37"
 }
