@@ -1,11 +1,13 @@
 import ./notation
 import ./planner
-import ./samples { note_at }
+import ./samples { note_at, steps_of }
 import ./shelf
+
+const duo = "bass floppy C1 A4 200 30\ntreble scanner C5 C7 99999 30"
 
 // What a bass motor does, while a treble motor covers for it or doesn't.
 fn bass_cues(text: Str) -> List<Cue> {
-  motors = shelf.parse("bass floppy C1 A4 200 30\ntreble scanner C5 C7 99999 30")
+  motors = shelf.parse(duo)
   plan = planner.plan(motors, notation.parse("tempo 60\n{text}").notes)
   plan.schedule.cues.filter(cue => cue.motor == 0)
 }
@@ -28,6 +30,22 @@ test "a head that's near home goes back only for a note that it can see coming" 
 
 test "a head sees a long note coming from under one held note" {
   expect bass_runs("a: A2:1/2 r:4 A2:3/2\nb: ff E5:4") == "play 55, turn seek 56, play 165"
+}
+
+type Eighths = Int where 1 <= it <= 14
+
+// The last note needs 193 of the 200 steps, so it fits only after a seek.
+test "however a loud passage is cut into notes, it wins back the track for a long note soon after" (
+  used: Eighths,
+  earlier: List<Eighths>,
+  held: Eighths,
+  gap: Eighths,
+) {
+  cover = (earlier.map(length => "E5:{length}/8") + ["E5:{held}"]).join(" ")
+  cues = bass_cues("a: A2:{used}/8 ff {cover} p r:{gap}/8 A2:7/4")
+  long_note = cues.last() else panic("the bass has no cues")
+  steps = steps_of(shelf.parse(duo), cues).filter(step => step.cue == long_note)
+  expect steps.size == 193 and not steps.any(step => step.reversed)
 }
 
 test "a seek stops when the music does, and goes on with the next loud note" {
