@@ -92,7 +92,9 @@ fn Plan.advance(edit self, until: Tick, remaining: [Note]) {
     prove every tick in @now..end { rules.is_loud_at(@schedule.cues, tick) == is_loud(@sounding) }
     if is_loud(@sounding) {
       cover = Cover { start: @now, end, sounding: @sounding }
-      seeking.reposition(edit @schedule, cover, lookahead.window(remaining, @now))
+
+      // This is the heads' only chance under this cover, so they look ahead from its end.
+      seeking.reposition(edit @schedule, cover, lookahead.window(remaining, end))
       extend_passages(edit @loud_passages, Passage { start: @now, end })
     }
 
