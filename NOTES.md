@@ -19,8 +19,8 @@
 ## Other rules
 - Every head starts at position 0, facing outward. A travel of 80 allows positions 0 to 80.
 - A note's first step is on its first tick. A head that runs out of track reverses and carries on in tune. It turns as a note begins only if that saves a reversal in the middle.
-- Of notes that start together, the longest chooses its motor first, and then the highest. Other things being equal, a note takes the motor with the shortest travel.
-- The lookahead is a heuristic, so it can leave out a note that some other assignment would have played.
+- Of notes that start together, the longest chooses its motor first, and then the highest. None of them reverses in a long note or is left out, if that could be helped at no cost to those that choose before it. Other things being equal, a note takes the motor with the shortest travel.
+- The lookahead is a heuristic, so it can leave out or break a note that would have been played cleanly if an earlier chord had chosen otherwise.
 - A head is short of room when less than half of its track is ahead, or when the lookahead sees a long note in its range that would fit after a seek. For that, the lookahead's two seconds count from the next change of the chord. A seek pauses when the music softens, and the report counts each stretch of it between two changes of the chord.
 - A length in a text score has to be a multiple of 1/20160 of a beat, which allows halves down to 1/64, and thirds, fifths, sevenths and ninths. A tempo is a whole number.
 - A MIDI file has to be of format 0 or 1, and timed in beats. Only its notes and tempos are used. Drums (channel 10) and notes of no length are counted in the report, and not played. A note that's never released lasts to the end of the score.

@@ -9,15 +9,15 @@ That prints:
 
     motor       notes  seeks  clicks  head position
     floppy-a       67      7      14  ▁▂▅▆▇▄▃▇▂▃▆▇▅▃▂▅▇▇▇▇▆▄▁▄█▆▃▁▃▇▆▂▃▇▇▅▃▁▁▁▂▄▆█
-    floppy-b       29      6       8  ▁▄██▄▂▂▅▅▃▄▆▇▇▇▇▅▄▂▁▁▁▁▄▇▆▆▅▅▅▁▁▂▂▂▃▄▄▄▄▄▄▄▄
+    floppy-b       29      7      10  ▁▄██▄▂▂▅▅▃▄▆▇▇▇▇▅▄▂▁▁▁▁▄▇▆▆▅▅▅▁▁▂▂▂▃▄▁▁▁▁▁▁▁
     floppy-c       43     10      25  ▁▁▃▇▇▇▇▇▇▂▂▂▅▄▂▆▂▃▄▆▇▂▆▅█▁█▁▁███▂▂███▆▄▂▁▁▁▁
     floppy-d       20     10      19  ▁▁▁▅▇▇▇▇▇▇▇▇▇▅▇▁▁▁▆▅▇▇▇▃▃█▂▃▁▁███▁▃█████████
     dot-matrix     17      7       3  ▂▂▂▂▃▃▄▄▄▄▄▄▄▄▄▄▄▄▄▆▇████▇▅▄▃▁▃▅▇█▆▅▅▅▄▃▃▃▃▃
     inkjet         14      6       2  ▁▁▁▁▁▁▁▁▁▁▁▁▁▁▂▃▄▄▄▄▅▆▇███▇▆▆▄▂▁▁▃▃▃▃▃▃▄▄▅▅▆
     cd-sled        29      3      12  ▁▁▁▁▁▁▁▁▁▁▂▄▄▄▄▄▄▄▄▄▆███▇▆▆█▄▁▅▄▅▂▄▂▄▁▁▁▁▁▁▁
     dvd-sled        8      3       3  ▁▁▁▁▁▁▁▁▁▁▁▁▃▆▇▇▇▇▇▇▇████████▆▃▁▃▅███████▆▃▁
-    film-scan       6      3       1  ▁▁▁▁▁▁▁▁▁▁▁▁▁▁▁▁▁▃▄▄▄▄▅█████████▇▇▆▅▅▅▅▅▅▄▄▄
-    flatbed         3      0       1  ▁▁▁▁▁▁▁▁▁▁▁▁▁▁▁▁▁▁▁▁▁▁▁▁▁▁▁▁▁▁▁▁▁▁▁▁▁▃▄▆▆▅▄▄
+    film-scan       6      4       3  ▁▁▁▁▁▁▁▁▁▁▁▁▁▁▁▁▁▃▄▄▄▄▅█████████▇▇▆▅▅████▆▅▄
+    flatbed         3      0       0  ▁▁▁▁▁▁▁▁▁▁▁▁▁▁▁▁▁▁▁▁▁▁▁▁▁▁▁▁▁▁▁▁▁▁▁▁▁▃▄▆▆▆▇▇
 
     Played 236 of 236 notes in 0:34.07.
 
@@ -54,7 +54,7 @@ To see how two drives cope:
     tmp/orchestra scores/mountain-king.score --shelf scores/two-floppies.shelf --cues
 
 ## How it works
-1. **Assigning** (planner, lookahead and schedule, in src/). A long note, of half a second or more, may only go to the free motors that fit it best. Among the motors allowed, the planner rehearses the next eight notes, up to two seconds ahead, and takes the one that leads to the fewest lost notes and then the fewest reversals.
+1. **Assigning** (planner, seating, lookahead and schedule, in src/). A long note, of half a second or more, may only go to the free motors that fit it best. A note in a chord leaves alone those that the rest of the chord needs, if it has a choice. Among the motors allowed, the planner rehearses the next eight notes, up to two seconds ahead, and takes the one that leads to the fewest lost notes and then the fewest reversals.
 2. **Repositioning** (seeking). While the music is as loud as a fortissimo note, an idle head that's short of room runs to the nearer end of its track, and gets its click over with. On the way it quietly doubles a note of the chord.
 3. **Stepping** (timer, phase and head). One loop drives every motor from a 32-bit phase accumulator, at 48,000 ticks a second. Each carry is a step, and the loop leaps over the ticks that have none.
 4. **Sounding** (timbre and mixer). Each step adds a small knock to the mix, and each reversal a click.
@@ -79,7 +79,7 @@ These hold for any motors and notes, from the point where they've been read to t
 
 ## What's only tested
 - **Reading.** Examples cover the text and MIDI readers, and generated shelves are read back. Of the readers, it's only proved that a motor's travel is the number on its line.
-- **Choosing.** Examples cover the lookahead's choices, and when and where a head seeks. A planner that never moved an idle head would pass the proofs.
+- **Choosing.** A chord's motors are compared with every other way to share them out. That a note is always left one of them is checked on every call. Examples cover the lookahead's choices, and when and where a head seeks, and generated passages check that it seeks in time for a long note. A planner that never moved an idle head would pass the proofs.
 - **Timing.** The timer is compared with a plain loop that visits every tick, which also covers the fractions of a tick. Every pitch is checked against equal temperament.
 - **Sound.** A recording is compared with a plain mix of its steps, and its clicks are matched with the heads' changes of direction. The built program's audio is measured for pitch and loudness.
 - **Charts and the report.** Each column of the chart's data is compared with the steps that were taken in it. Examples cover the drawing and the report's text.

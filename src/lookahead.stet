@@ -2,6 +2,7 @@
 import ./player { Fit, Player }
 import ./schedule { may_play }
 import ./score { Note }
+import ./seating { Seating }
 import ./ticks { Tick, ticks_per_second }
 
 const max_notes = 8
@@ -13,15 +14,22 @@ pub fn window(remaining: [Note], now: Tick) -> [Note] {
   nearest[..nearest.count(note => note.start <= now + max_ticks)]
 }
 
-pub fn choose_motor(players: [Player], note: Note, upcoming: [Note]) -> Size? {
+// It has to be this note's turn in the seating.
+pub fn choose_motor(
+  players: [Player],
+  note: Note,
+  upcoming: [Note],
+  edit seating: Seating,
+) -> Size? {
   claim (result is none) == players.all(player => not player.can_take(note))
   claim if result is some(motor) { may_play(players, motor, note) }
 
   ranked = allowed_motors(players, note).sorted_by(motor => preference(players[motor], note))
 
   // The upcoming notes can't want more than one motor each, so one more leaves a real choice.
-  shortlist = ranked.first_items(upcoming.size + 1)
-  var best = try shortlist.first()
+  shortlist = seating.offer(ranked, upcoming.size + 1)
+  if ranked.is_empty() { return none }
+  var best = shortlist.first() else panic("a note can always keep the motor that it was seated on")
   var least = forecast(players, best, note, upcoming)
   for motor in shortlist[1..] {
     if least == no_damage { break }
@@ -29,6 +37,7 @@ pub fn choose_motor(players: [Player], note: Note, upcoming: [Note]) -> Size? {
     if damage < least { (best, least) = (motor, damage) }
   }
 
+  seating.settle(best)
   best
 }
 

@@ -3,38 +3,43 @@ import ./samples { note_at, player_at }
 // This takes 105 steps.
 const long_note = note_at(0, 950)
 
+fn choice(players: [Player], note: Note, upcoming: [Note]) -> Size? {
+  var seating = Seating(players, [note])
+  choose_motor(players, note, upcoming, edit seating)
+}
+
 test "a long note takes the motor with just enough room, over one that's a step short" {
-  expect choose_motor([player_at(0, 104), player_at(0, 105)], long_note, []) == 1
+  expect choice([player_at(0, 104), player_at(0, 105)], long_note, []) == 1
 }
 
 test "a long note would rather go straight on than turn first, and turn first than be broken" {
   (straight, turning, broken) = (player_at(0, 900), player_at(190, 200), player_at(0, 100))
-  expect choose_motor([broken, turning, straight], long_note, []) == 2
-  expect choose_motor([broken, turning], long_note, []) == 1
-  expect choose_motor([broken], long_note, []) == 0
+  expect choice([broken, turning, straight], long_note, []) == 2
+  expect choice([broken, turning], long_note, []) == 1
+  expect choice([broken], long_note, []) == 0
 }
 
 test "a note is long from half a second" {
   players = [player_at(190, 200), player_at(0, 900)]
-  expect choose_motor(players, note_at(0, 499), []) == 0
-  expect choose_motor(players, note_at(0, 500), []) == 1
+  expect choice(players, note_at(0, 499), []) == 0
+  expect choice(players, note_at(0, 500), []) == 1
 }
 
 test "the lookahead saves the only motor that reaches the next note" {
   players = [player_at(0, 200), player_at(0, 900, high: 50)]
-  expect choose_motor(players, long_note, []) == 0
-  expect choose_motor(players, long_note, [note_at(500, 600, pitch: 60)]) == 1
+  expect choice(players, long_note, []) == 0
+  expect choice(players, long_note, [note_at(500, 600, pitch: 60)]) == 1
 }
 
 test "the lookahead saves the room that a long note is about to need" {
   players = [player_at(0, 110), player_at(60, 120)]
-  expect choose_motor(players, note_at(0, 200), []) == 0
-  expect choose_motor(players, note_at(0, 200), [note_at(1000, 1950)]) == 1
+  expect choice(players, note_at(0, 200), []) == 0
+  expect choice(players, note_at(0, 200), [note_at(1000, 1950)]) == 1
 }
 
 test "the lookahead can't talk a long note out of the motor that fits it" {
   players = [player_at(0, 50, high: 50), player_at(0, 900)]
-  expect choose_motor(players, long_note, [note_at(500, 600, pitch: 60)]) == 1
+  expect choice(players, long_note, [note_at(500, 600, pitch: 60)]) == 1
 }
 
 test "the window is eight notes or two seconds, whichever is less" {

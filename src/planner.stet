@@ -3,6 +3,7 @@ import ./lookahead
 import ./rules
 import ./schedule { Schedule }
 import ./score { Note, is_loud }
+import ./seating { Seating }
 import ./seeking { Cover }
 import ./shelf { Motor }
 import ./ticks { Tick, max_tick }
@@ -48,7 +49,7 @@ pub fn plan(motors: [Motor], notes: [Note]) -> Plan {
 
   // In a chord, the longest note chooses first, and then the highest.
   queue = notes.sorted_by(note => (note.start, -note.end, -note.pitch))
-  var planned = Plan { schedule: Schedule(motors) }
+  var planned = Plan { schedule: Schedule(motors) }, seating = Seating([], [])
   for at, note in queue {
     invariant every written: Note {
       planned.mentions(written) == queue[..at].count(done => done == written)
@@ -59,7 +60,12 @@ pub fn plan(motors: [Motor], notes: [Note]) -> Plan {
     }
 
     planned.advance(note.start, queue[at..])
-    planned.assign(note, lookahead.window(queue[at + 1..], note.start))
+    if at == 0 or queue[at - 1].start < note.start {
+      chord = queue[at..queue.partition_point(next => next.start <= note.start)]
+      seating = Seating(planned.schedule.players, chord)
+    }
+
+    planned.assign(note, lookahead.window(queue[at + 1..], note.start), edit seating)
   }
 
   planned.advance(max_tick, [])
@@ -115,7 +121,7 @@ fn extend_passages(edit passages: List<Passage>, next: Passage) {
   }
 }
 
-fn Plan.assign(edit self, note: Note, upcoming: [Note]) {
+fn Plan.assign(edit self, note: Note, upcoming: [Note], edit seating: Seating) {
   proved require note.start == @now
 
   // A note is left out only if no free motor reaches it.
@@ -123,7 +129,7 @@ fn Plan.assign(edit self, note: Note, upcoming: [Note]) {
     @left_out == old @left_out
   }
 
-  match lookahead.choose_motor(@schedule.players, note, upcoming) {
+  match lookahead.choose_motor(@schedule.players, note, upcoming, edit seating) {
     some(motor) => {
       @schedule.play(motor, note)
       @sounding.push(note)

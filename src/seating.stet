@@ -1,0 +1,99 @@
+// Pencils in a motor for each note of a chord, so that none takes a motor that another needs.
+//
+// The notes are seated in turn, each with the best fit that's still possible. Earlier notes move
+// over to make room, as long as they fit just as well where they go.
+import ./player { Fit, Player }
+import ./score { Note }
+
+// A note's place in the chord, and the fit that it has been promised.
+data Seat { at: Size, fit: Fit }
+
+pub type Seating {
+  players: List<Player>,
+  chord: List<Note>,
+  turn: Size = 0,      // Which note chooses next.
+  seats: List<Seat?>,  // One for each motor.
+  asked: List<Bool>,   // The motors that have been asked to make room since a seat last changed.
+}
+
+// The chord's notes start together, and are in the order in which they'll choose.
+pub fn Seating.new(players: [Player], chord: [Note]) -> Seating {
+  var seating = Seating {
+    players,
+    chord,
+    seats: List.filled(players.size, none),
+    asked: List.filled(players.size, false),
+  }
+
+  for at, note in chord {
+    for fit in Fit.all {
+      // A short note is promised only a motor.
+      if (note.is_long() or fit is :reversing) and seating.place(Seat { at, fit }) {
+        seating.asked.fill(false)
+        break
+      }
+    }
+  }
+
+  seating
+}
+
+// Begins the next note's turn. Returns the first few of these motors that the rest can do without.
+pub fn Seating.offer(edit self, motors: [Size], count: Size) -> List<Size> {
+  claim every motor in result { motors.has(motor) }
+
+  for edit seat in @seats {
+    if seat?.at == @turn { seat = none }
+  }
+
+  @turn += 1
+  @asked.fill(false)
+  var spare = List<Size>()
+  for motor in motors {
+    if spare.size == count { break }
+    if @vacate(motor) {
+      @asked.fill(false)
+      spare.push(motor)
+    }
+  }
+
+  spare
+}
+
+// Ends the turn of a note that has chosen one of the motors that it was offered.
+pub fn Seating.settle(edit self, motor: Size) {
+  if not @vacate(motor) {
+    panic("the rest of the chord can do without a motor that was offered")
+  }
+
+  @players[motor].free_at = @chord[@turn - 1].end
+}
+
+// Finds a vacant motor for the seat, or else makes one. If it can't, no note moves.
+fn Seating.place(edit self, seat: Seat) -> Bool {
+  for is_vacant in [true, false] {
+    for motor in 0..@players.size {
+      if @asked[motor] or (@seats[motor] is none) != is_vacant { continue }
+      if @suits(motor, seat) and @vacate(motor) {
+        @seats[motor] = seat
+        return true
+      }
+    }
+  }
+
+  false
+}
+
+// Moves the motor's note, if it has one, to another. Returns false if that can't be done.
+fn Seating.vacate(edit self, motor: Size) -> Bool {
+  seat = @seats[motor] else return true
+  @asked[motor] = true
+  if not @place(seat) { return false }
+  @seats[motor] = none
+  true
+}
+
+fn Seating.suits(self, motor: Size, seat: Seat) -> Bool {
+  (player, note) = (@players[motor], @chord[seat.at])
+  player.can_take(note) and Int(player.fit(note)) <= Int(seat.fit)
+}
