@@ -27,3 +27,4 @@
 - Motors need different names, and stand from left to right in the stereo picture in the shelf's order.
 - The audio runs 1,024 samples past the end of the score, so that the last step can die away.
 - An output replaces any file of its name, all at once, but may not be an input or the other output. The audio is written before the chart, and stays if the chart can't be written.
+- An output counts as standard output under any name, such as a link to it or the file that it's redirected to.

@@ -57,6 +57,7 @@ fn run(options: Options) {
   }
 
   refuse_overwrites(options)
+  is_stdout_taken = is_stdout(options.audio) or is_stdout(options.chart)
   score = load(options.score, bytes => {
     if midi.is_midi(bytes) { midi.parse(bytes) } else { notation.parse(bytes) }
   })
@@ -70,20 +71,30 @@ fn run(options: Options) {
   cues = plan.schedule.cues
   trail = perform(motors, cues, score.end, options.audio)
   if options.chart is some(file) {
+    refuse_overwrites(options)  // A link that led nowhere may now lead to the audio.
     io.save_or_print(file.path(), write => write(chart.svg(motors, trail, plan.loud_passages)))
   }
 
   var text = if options.cues { report.cue_sheet(motors, cues) + "\n" } else { "" }
   text.add(report.motor_table(motors, cues, trail) + "\n")
   text.add(report.summary(motors, score, plan))
-  if names_stdout(options.audio?.text()) or names_stdout(options.chart?.text()) {
+  if is_stdout_taken {
     io.print_error(text.trim_end())
   } else {
     io.with_stdout(write => write(text))
   }
 }
 
-fn names_stdout(name: Str?) -> Bool { name is some("-" | "/dev/stdout" | "/dev/fd/1") }
+fn is_stdout(output: cli.FileOrDash?) -> Bool {
+  file = output else return false
+  path = path_to_compare(file) else return true
+  path.text() == "/dev/stdout" or io.is_same_file(path, "/dev/stdout")
+}
+
+// A pipe can't be looked up as /dev/fd/1.
+fn path_to_compare(output: cli.FileOrDash) -> Path? {
+  if output.text() == "/dev/fd/1" { "/dev/stdout" } else { output.path() }
+}
 
 fn perform(motors: [Motor], cues: [Cue], end: Tick, audio: cli.FileOrDash?) -> Trail {
   proved require rules.are_kept(motors, cues, end)
@@ -100,14 +111,15 @@ fn load<T: Owned>(file: cli.File, parse: fn([u8]) -> T fails Mistake) -> T {
 }
 
 fn refuse_overwrites(options: Options) {
-  if names_stdout(options.audio?.text()) and names_stdout(options.chart?.text()) {
+  if is_stdout(options.audio) and is_stdout(options.chart) {
     fail cli.invalid("orchestra", "the audio and the chart can't both go to standard output")
   }
 
   var taken: List<Path> = [options.score.path()]
   if options.shelf is some(file) { taken.push(file.path()) }
-  for named in [options.audio?.path(), options.chart?.path()] {
-    output = named else continue
+  for named in [options.audio, options.chart] {
+    file = named else continue
+    output = path_to_compare(file) else continue
     for other in taken {
       // Only is_within can tell that two names are the same before either file exists.
       if io.is_same_file(output, other) or io.is_within(output, other) {
