@@ -1,7 +1,9 @@
 // The command line, and all the reading and writing of files.
 import cli
 import io
+import sockets
 import system
+import tasks
 import ./chart
 import ./lines { Mistake }
 import ./midi
@@ -28,6 +30,13 @@ data Options {
 Options is cli.Cli { score as "SCORE" }
 
 fn main() -> u8 {
+  // A save that's canceled removes its unfinished file, which may be gigabytes.
+  (exit_code, received) = sockets.until_signal([:int, :term, :hup], 2s, run_command_line)
+  if received is some(signal) { Signals.exit_with_signal(signal) }
+  exit_code
+}
+
+fn run_command_line() -> u8 {
   options = cli.read<Options>("orchestra") catch e { return cli.report(e) }
   run(options) catch failure {
     return match failure {
@@ -101,7 +110,14 @@ fn perform(motors: [Motor], cues: [Cue], end: Tick, audio: cli.FileOrDash?) -> T
 
   target = audio else return performance.mime(motors, cues, end)
   var trail: Trail? = none
-  io.save_or_print(target.path(), write => { trail = performance.record(motors, cues, end, write) })
+  io.save_or_print(target.path(), write => {
+    trail = performance.record(motors, cues, end, block => {
+      // A write doesn't notice a signal by itself.
+      if not tasks.yield_now() { fail io.error(target.path() else "/dev/stdout", :canceled) }
+      write(block)
+    })
+  })
+
   trail else panic("a save that succeeds has run the performance")
 }
 
