@@ -66,7 +66,7 @@ These hold for any motors and notes, from the point where they've been read to t
 
 **The plan**
 - No motor is given two things to do at once, or a pitch outside the range that the shelf gave it.
-- A note of half a second or more is played without a reversal, if any free motor that reaches it has the room ahead. Failing that, it reverses only as it begins, if any has the room behind. Notes that start together choose in turn, and a motor that one has taken isn't free for the rest. That the longest chooses first is only tested.
+- A note of half a second or more is played without a reversal, if any free motor that reaches it has the room ahead. Failing that, it reverses only as it begins, if any has the room behind. Notes that start together choose in turn, and a motor that one has taken isn't free for the rest. Of those that are played, the longest chooses first. That a shorter one never crowds a longer one out, and that they spare the motors that the rest need, are only tested.
 - Every note is either scheduled as written or listed as left out, exactly once. It's left out only if every motor that reaches it is playing another note of the score. A seek never makes a motor busy, for this rule or the one above.
 - On every tick of a seek, the notes that are really scheduled have the power of a fortissimo note. The passages that are passed to the chart for shading are just those loud ticks.
 

@@ -47,6 +47,8 @@ pub fn plan(motors: [Motor], notes: [Note]) -> Plan {
     result.mentions(written) == notes.count(note => note == written)
   }
 
+  claim rules.longest_choose_first(result.schedule.cues)
+
   // In a chord, the longest note chooses first, and then the highest.
   queue = notes.sorted_by(note => (note.start, -note.end, -note.pitch))
   var planned = Plan { schedule: Schedule(motors) }, seating = Seating([], [])
@@ -57,6 +59,11 @@ pub fn plan(motors: [Motor], notes: [Note]) -> Plan {
 
     invariant every end: Tick {
       if notes.all(each => each.end <= end) { planned.is_over_by(end) }
+    }
+
+    invariant rules.longest_choose_first(planned.schedule.cues)
+    invariant every cue in planned.schedule.cues {
+      every waiting in queue[at..] { rules.may_precede(cue, waiting) }
     }
 
     planned.advance(note.start, queue[at..])
@@ -89,6 +96,10 @@ fn Plan.advance(edit self, until: Tick, remaining: [Note]) {
   }
 
   claim every written: Note { @mentions(written) == (old self).mentions(written) }
+
+  // Only seeks are added.
+  claim (old @schedule.cues).is_prefix_of(@schedule.cues)
+  claim every cue in @schedule.cues[old @schedule.cues.size..] { cue.purpose is :seek }
 
   // No seek is still going when the next note is due.
   claim @schedule.keeps_free(old @schedule, until)

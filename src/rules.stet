@@ -63,6 +63,19 @@ pub spec fn long_notes_fit(motors: [Motor], cues: [Cue]) -> Bool {
   }
 }
 
+// Of notes that start together, no shorter one is given a motor before a longer one.
+pub spec fn longest_choose_first(cues: [Cue]) -> Bool {
+  every later in 0..cues.size {
+    every earlier in 0..later {
+      if cues[later].purpose is :play { may_precede(cues[earlier], cues[later].note) }
+    }
+  }
+}
+
+pub spec fn may_precede(cue: Cue, note: Note) -> Bool {
+  if cue.purpose is :play and cue.note.start == note.start { cue.note.end >= note.end }
+}
+
 pub spec fn is_long(note: Note) -> Bool { 2 * (note.end - note.start) >= ticks_per_second }
 
 // Whether the cue plays its note as cleanly as any free motor could have, after the earlier cues.

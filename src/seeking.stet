@@ -22,7 +22,10 @@ pub fn reposition(edit schedule: Schedule, cover: Cover, upcoming: [Note]) {
   claim schedule.has_started_by(cover.start) and schedule.has_settled_by(cover.end)
   claim schedule.keeps_free(old schedule, cover.end)
   claim (old schedule.cues).is_prefix_of(schedule.cues)
-  claim every cue in schedule.cues[old schedule.cues.size..] { cue.note.end <= cover.end }
+  claim every cue in schedule.cues[old schedule.cues.size..] {
+    cue.purpose is :seek and cue.note.end <= cover.end
+  }
+
   claim every tick: Tick {
     rules.power_at(schedule.cues, tick) == rules.power_at(old schedule.cues, tick)
   }
