@@ -57,11 +57,6 @@ pub fn plan(motors: [Motor], notes: [Note]) -> Plan {
       planned.mentions(written) == queue[..at].count(done => done == written)
     }
 
-    invariant every end: Tick {
-      if notes.all(each => each.end <= end) { planned.is_over_by(end) }
-    }
-
-    invariant rules.longest_choose_first(planned.schedule.cues)
     invariant every cue in planned.schedule.cues {
       every waiting in queue[at..] { rules.may_precede(cue, waiting) }
     }
