@@ -1,32 +1,38 @@
 # Notes
 
 ## Open questions
-- **Is turning round just as a note begins "reversing"?** It clicks, so it's counted as one, but as a lesser harm than a click in the middle. A long note takes a motor that needn't reverse at all, failing that one that only turns as the note begins, and only then any other. That meets both readings.
-- **How long is a long note?** Taken as half a second or more.
-- **How loud is a loud passage?** Taken as any time when the notes being played have, together, the power of one fortissimo note.
-- **What if no motor can take a note?** It's left out and reported. It's never delayed, shortened or transposed, and it never cuts off another note.
-- **What if the motor that suits a long note is the only one that reaches another note?** The spec's rule wins, and the other note is left out.
-- **Should a head begin a seek that it may not finish?** It does. Cut short, the seek can use up the room that a long note had, which then turns as it begins. Holding back would avoid that, but forgo other seeks that help.
-- **Which press does a MIDI release end, if a key is down twice?** The older one, in the same track. So one missing release draws out every later note of that key, and a release in another track is ignored. Ending a note when its key is pressed again would mend the first, but cut real unisons short.
+- **Should a note that cuts another spare the motor that the rest of its chord needs?** It doesn't, since the order in which it picks is given in full. So a later note of the chord can be left out, where another pick would have left it a note to cut.
+- **What's a part called, if its name in a text score is empty or can't be printed?** It's shown with its place in front and its odd characters replaced, as in `2~fl�te`, so that `--parts` still prints a valid arrangement. An arrangement may use that or the score's own spelling.
 
 ## Rules that always hold
-1. No head ever steps beyond its travel.
-2. Each motor plays at most one note at a time.
-3. A long note goes to a motor that can finish it without reversing whenever a suitable one is free.
+1. No head ever steps beyond its travel, even when a note is cut.
+2. Each motor plays at most one note at a time, even when a note is cut.
+3. A long note goes to a motor that can finish it without reversing whenever a suitable one is free. This goes by its uncut length.
 4. No motor is given a pitch outside its range.
-5. Every note is played on time, in tune and in full, or else reported. It's left out only if no motor that reaches it is free.
+5. Every written note is played as arranged (on time, in tune and in full), or else counted as dropped, cut or left out.
 6. Idle heads move only during loud passages, and a moving head never keeps a note waiting.
 7. A click sounds when a head reverses, and at no other time.
+8. No note is left out while a motor that reaches it is free or playing a lower part, and none is cut except for a higher part.
 
 ## Other rules
 - Every head starts at position 0, facing outward. A travel of 80 allows positions 0 to 80.
 - A note's first step is on its first tick. A head that runs out of track reverses and carries on in tune. It turns as a note begins only if that saves a reversal in the middle.
-- Of notes that start together, the longest chooses its motor first, and then the highest. None of them reverses in a long note or is left out, if that could be helped at no cost to those that choose before it. Other things being equal, a note takes the motor with the shortest travel.
-- The lookahead is a heuristic, so it can leave out or break a note that would have been played cleanly if an earlier chord had chosen otherwise.
+- Turning as a note begins clicks, so it counts as a reversal, though a lesser one than in the middle.
+- A long note takes the free motor that fits it best, even if that's the only one that reaches another note.
+- Of notes that start together, the highest part's choose their motors first, then the longest, and then the highest. None of them reverses in a long note or goes without a free motor, if that could be helped at no cost to those that choose before it. Other things being equal, a note takes the motor with the shortest travel.
+- The lookahead is a heuristic, so it can leave out or break a note that would have been played cleanly if an earlier chord had chosen otherwise. It doesn't weigh ranks, and counts any note that would find no free motor as lost.
+- A long note doesn't cut another to get a better fit. A motor counts as busy until the very note that takes it has its turn.
 - A head is short of room when less than half of its track is ahead, or when the lookahead sees a long note in its range that would fit after a seek. For that, the lookahead's two seconds count from the next change of the chord. A seek pauses when the music softens, and the report counts each stretch of it between two changes of the chord.
-- A line of a score or a shelf ends with LF or CR LF. A CR alone doesn't end a line, or a comment.
+- A head begins a seek even if it may not finish it. That can use up the room that a long note had, which then turns as it begins.
+- A line of a score, a shelf or an arrangement ends with LF or CR LF. A CR alone doesn't end a line, or a comment.
 - A length in a text score has to be a multiple of 1/20160 of a beat, which allows halves down to 1/64, and thirds, fifths, sevenths and ninths. A tempo is a whole number.
 - A MIDI file has to be of format 0 or 1, and timed in beats. Only its notes and tempos are used. Drums (channel 10) and notes of no length are counted in the report, and not played. A note that's never released lasts to the end of the score.
+- If a MIDI key is down twice, a release ends the older press. A release in another track is ignored.
+- A MIDI track's name is the first that it gives that isn't blank, without any padding. Whatever can't be printed in it is shown as �.
+- A part that has only rests, drums or notes of no length is unknown to an arrangement.
+- A shift can't be out of range for a muted part, but can for a note that `mono` would go on to drop.
+- A note that `mono` shortens counts as neither dropped nor cut, and is long or short by its new length.
+- The report's count of drums and notes of no length names no part, and comes before the cuts. The cuts are in the order of the notes that made them.
 - Motors need different names, and stand from left to right in the stereo picture in the shelf's order.
 - The audio runs 1,024 samples past the end of the score, so that the last step can die away.
 - An output replaces any file of its name, all at once, but may not be an input or the other output. The audio is written before the chart, and stays if the chart can't be written.
