@@ -25,7 +25,10 @@ data Options {
   audio: cli.FileOrDash?,  // write the sound as a WAV file
   chart: cli.FileOrDash?,  // draw every head's position as an SVG file
   cues: Bool,              // list what each motor does, and when
+  parts: Bool,             // list the score's parts, and play nothing
 }
+  where not parts or (shelf is none and audio is none and chart is none and not cues),
+    "--parts takes no other option"
 
 Options is cli.Cli { score as "SCORE" }
 
@@ -70,6 +73,10 @@ fn run(options: Options) {
   score = load(options.score, bytes => {
     if midi.is_midi(bytes) { midi.parse(bytes) } else { notation.parse(bytes) }
   })
+
+  if options.parts {
+    return io.with_stdout(write => write(report.part_list(score)))
+  }
 
   motors = match options.shelf {
     some(file) => load(file, bytes => shelf.parse(bytes))

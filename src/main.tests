@@ -1,4 +1,5 @@
 // These tests run the real main on a simulated machine.
+import codec
 import server/scenarios {
   CommandResult, check_all_or_nothing, read_file, read_file_bytes, run_command, write_file,
 }
@@ -128,5 +129,50 @@ test "a seek and its cover are shown in the report and the chart" with scenarios
     expect playing.starts_with("M0 56L") and playing.cut('"').0.ends_with(" 25.2")
     expect seeking.starts_with("M400 25.2L") and seeking.cut('"').0.ends_with(" 0.2")
     expect clicks.cut('"').0 == "M481 60v3"
+  })
+}
+
+test "--parts lists those with notes, and plays nothing" with scenarios {
+  with_tool(() => {
+    write_file(
+      "song",
+      "tune: E4 Bb4 r E5\ntacet: r:4\npad: C3+E3+G3:4\ntempo 90\nbass: C2:4\ntune: C4\n",
+    )
+
+    expect run_command("song --parts") == CommandResult {
+      stdout: "tune # 4 notes, C4 to E5\npad # 3 notes, C3 to G3\nbass # 1 note, C2 to C2\n",
+    }
+
+    expect run_command("empty --parts") == CommandResult {}
+  })
+}
+
+test "--parts takes no other option" with scenarios {
+  other = each("--shelf pair", "--audio out", "--chart out", "--cues")
+  with_tool(() => {
+    result = run_command("tune --parts {other}")
+    expect result.exit_code == 2 and result.stderr.contains("--parts takes no other option")
+    expect result.stdout == "" and read_file("out") is none
+  })
+}
+
+// The tracks are a tempo of 60, a melody and drums. With 200 pulses to the beat, the melody's C4
+// overlaps its D4 by 5 ms.
+fn legato_song() -> List<u8> {
+  codec.from_hex(
+    [
+      "4d546864 00000006 0001 0003 00c8",
+      "4d54726b 0000000b  00 ff51 03 0f4240  00 ff2f 00",
+      "4d54726b 0000001b  00 ff03 06 4d656c6f6479  00 90 3c50  64 3e50  01 3c00  63 3e00  00 ff2f 00",
+      "4d54726b 0000000b  00 99 2450  10 2400  00 ff2f 00",
+    ].join("").replace(" ", "")
+  ) else panic("that isn't hex")
+}
+
+test "a MIDI file's parts are listed with their tracks' names" with scenarios {
+  with_tool(() => {
+    write_file("song", legato_song())
+    expect run_command("song --parts")
+      == CommandResult { stdout: "t2c1 # 2 notes, C4 to D4, Melody\n" }
   })
 }

@@ -1,11 +1,14 @@
-// Standard MIDI files, of format 0 or 1. Only the notes and the tempo are used.
+// Standard MIDI files, of format 0 or 1. Only the notes, the tempo and the tracks' names are used.
 import cursor { Cursor }
+import printf
 import ./lines { Mistake }
 import ./pitch { Pitch }
-import ./score { Loudness, Note, Score }
+import ./score { Loudness, Note, Part, Score }
 import ./ticks { Tick, ticks_per_second }
 
+const channel_count = 16
 const drum_channel = 9
+const padding = ascii_set(" \t\r\n\u{0}")
 
 data Key { track: Int, channel: u8, pitch: Pitch }
 
@@ -28,16 +31,16 @@ fn read_file(bytes: [u8]) -> Score {
   if format > 1 { fail unreadable("its format isn't 0 or 1") }
   if not (0 < pulses_per_beat < 0x8000) { fail unreadable("it isn't timed in beats") }
 
-  var events = List<Event>(), track = 0
-  while track < track_count {
+  var events = List<Event>(), titles = List<Text?>()
+  while titles.size < track_count {
     (name, body) = read_chunk(edit file)
     if name != "MTrk" { continue }
-    read_track(body, track, edit events)
-    track += 1
+    title = read_track(body, titles.size, edit events)
+    titles.push(title)
   }
 
   events.sort_by_int(event => event.pulse)
-  to_score(events, pulses_per_beat)
+  to_score(events, titles, pulses_per_beat)
 }
 
 fn read_chunk(edit file: Cursor) -> ([u8], [u8]) {
@@ -46,8 +49,9 @@ fn read_chunk(edit file: Cursor) -> ([u8], [u8]) {
   (name, file.bytes(size))
 }
 
-fn read_track(body: [u8], track: Int, edit events: List<Event>) {
-  var input = cursor.new(body), pulse: Size = 0, running_status: u8? = none
+// Returns the track's name, if it has one.
+fn read_track(body: [u8], track: Int, edit events: List<Event>) -> Text? {
+  var input = cursor.new(body), pulse: Size = 0, running_status: u8? = none, title: Text? = none
   while not input.is_at_end() {
     pulse = Size.of(pulse + read_quantity(edit input)) else fail score.too_long()
 
@@ -56,14 +60,16 @@ fn read_track(body: [u8], track: Int, edit events: List<Event>) {
     status = (if has_status { input.u8() } else { running_status })
       else fail unreadable("an event has no status")
     if status < 0xf0 { running_status = status }
-    message = read_message(edit input, status, track) else continue
+    message = read_message(edit input, status, track, edit title) else continue
     events.push(Event { pulse, message })
-    if message is :end_of_track { return }
+    if message is :end_of_track { break }
   }
+
+  title
 }
 
 // Returns none for a message that a motor has no use for.
-fn read_message(edit input: Cursor, status: u8, track: Int) -> Message? {
+fn read_message(edit input: Cursor, status: u8, track: Int, edit title: Text?) -> Message? {
   match status {
     0x80..=0x9f => {
       key = Key { track, channel: status % 16, pitch: read_data(edit input) }
@@ -76,6 +82,7 @@ fn read_message(edit input: Cursor, status: u8, track: Int) -> Message? {
     0xff => {
       kind = input.u8()
       var payload = cursor.new(read_payload(edit input))
+      if kind == 0x03 and title is none { title = to_title(payload.rest) }
       if kind == 0x2f { return :end_of_track }
       if kind == 0x51 { return :tempo(payload.be24()) }
     }
@@ -83,6 +90,12 @@ fn read_message(edit input: Cursor, status: u8, track: Int) -> Message? {
   }
 
   none
+}
+
+// A line break would turn the rest of the name into a line of an arrangement.
+fn to_title(bytes: [u8]) -> Text? {
+  name = bytes.trim_chars(padding)
+  if name.is_empty() { none } else { printf.replace_control_chars(name.utf8_lossy()) }
 }
 
 fn read_data(edit input: Cursor) -> Int {
@@ -113,7 +126,7 @@ fn read_quantity(edit input: Cursor) -> u32 {
 data Press { start: Tick, loudness: Loudness }
 
 // The events have to be in order. If a key is down twice, a release ends the older press.
-fn to_score(events: [Event], pulses_per_beat: u16) -> Score {
+fn to_score(events: [Event], titles: [Text?], pulses_per_beat: u16) -> Score {
   require pulses_per_beat > 0
 
   var held = Map<Key, Deque<Press>>(), notes = List<Note>()
@@ -138,12 +151,19 @@ fn to_score(events: [Event], pulses_per_beat: u16) -> Score {
   }
 
   unpitched = events.count(event => event.message is :press(_, _)) - notes.size
-  Score { notes, end: now, unpitched }
+  parts = score.renumber_parts(edit notes).map(number => {
+    (track, channel) = (number / channel_count, number % channel_count)
+    name = "t{track + 1}c{channel + 1}"
+    Part { name, spelling: name.bytes, title: titles[track] }
+  })
+
+  Score { notes, parts, end: now, unpitched }
 }
 
 fn Press.finish(self, key: Key, end: Tick, edit notes: List<Note>) {
   if @start < end {
-    notes.push(Note { start: @start, end, pitch: key.pitch, loudness: @loudness })
+    part = key.track * channel_count + key.channel
+    notes.push(Note { start: @start, end, pitch: key.pitch, loudness: @loudness, part })
   }
 }
 

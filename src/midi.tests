@@ -30,8 +30,37 @@ test "a file with every kind of event" {
       Note { start: 0, end: 24_000, pitch: 60, loudness: 80 },
       Note { start: 24_000, end: 120_000, pitch: 62, loudness: 112 },
     ],
+    parts: [Part { name: "t2c1", spelling: "t2c1".bytes }],
     end: 168_000,
   }
+}
+
+test "each track and channel with a pitched note is a part, in that order" {
+  parsed = parse(file_of([
+    conductor,
+    "00 9f 3c50  00 99 2450  00 92 3d50  00 3d00  60 91 3e50  60 3e00",
+    "00 90 4050  10 4000",
+  ]))
+
+  expect parsed.notes.map(note => "{parsed.parts[note.part].name} {note.pitch}")
+    == ["t3c1 64", "t2c2 62", "t2c16 60"]
+  expect parsed.parts.map(part => part.name) == ["t2c2", "t2c16", "t3c1"]
+}
+
+fn title_after(events: Str) -> Text? {
+  parse(file_of(["00 90 3c50  60 3c00  {events}"])).parts[0].title
+}
+
+test title_after {
+  "00 ff01 01 41"                              => none
+  "00 ff03 00"                                 => none
+  "00 ff03 05 2041204200"                      => "A B"
+  "00 ff03 01 20  00 ff03 01 41 00 ff03 01 42" => "A"
+  "00 ff03 05 410a1be942"                      => "A\u{fffd}\u{fffd}\u{fffd}B"
+}
+
+test "a track's name doesn't lengthen the score" {
+  expect parse(file_of(["00 90 3c50  60 3c00  60 ff03 01 41"])).end == 24_000
 }
 
 test "a key may be pressed again before it's released" {

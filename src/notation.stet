@@ -1,7 +1,8 @@
 // Scores written as text. README.md describes the notation.
+import printf
 import ./lines { Mistake, expected }
 import ./pitch { parse_pitch }
-import ./score { Dynamic, Loudness, Note, Score }
+import ./score { Dynamic, Loudness, Note, Part, Score }
 import ./ticks { Tick, ticks_per_second }
 
 // Lengths are added up exactly, in pulses, so that parts that meet on a beat meet on a tick.
@@ -9,7 +10,9 @@ const pulses_per_beat = 64 * 9 * 5 * 7
 
 type Tempo = u32 where it > 0
 
-type Part {
+// How a part stands, after the words that have been read.
+type Voice {
+  number: Size,
   pulses: Size = 0,  // How far it has got in this section.
   note_pulses: Size = pulses_per_beat,
   loudness: Loudness = Dynamic.mf.loudness,
@@ -25,7 +28,7 @@ fn Section.tick_at(self, pulses: Size) -> Tick {
 
 type Reader {
   section: Section = Section { start: 0, tempo: 120 },
-  parts: Map<List<u8>, Part> = Map(),
+  parts: Map<List<u8>, Voice> = Map(),
   notes: List<Note> = [],
   end: Tick = 0,
 }
@@ -33,13 +36,27 @@ type Reader {
 pub fn parse(text: [u8]) -> Score {
   var reader = Reader {}
   lines.each_line(text, words => reader.read_line(words))
-  Score { notes: take reader.notes, end: reader.end }
+  numbers = score.renumber_parts(edit reader.notes)
+  parts = List.filled_by(numbers.size, at => reader.name_part(numbers[at], at + 1))
+  Score { notes: take reader.notes, parts, end: reader.end }
+}
+
+// A name has to be printable, and able to begin an arrangement. Any other gets a stand-in.
+fn Reader.name_part(self, number: Size, place: Int) -> Part {
+  spelling = @parts.key_at(number)
+  var name = printf.replace_control_chars(spelling.utf8_lossy())
+  if name.is_empty() or name.starts_with("\u{feff}") or name.bytes != spelling {
+    name = "{place}~{name}"
+    while @parts.has(name.bytes) { name.add("~") }
+  }
+
+  Part { name, spelling }
 }
 
 fn Reader.read_line(edit self, words: [[u8]]) {
   if words[0] == "tempo" { return @start_section(words[1..]) }
   name = words[0].strip_suffix(":") else fail expected("'tempo' or 'PART:'", words[0])
-  var part = @parts.get(name) else Part {}
+  var part = @parts.get(name) else Voice { number: @parts.size }
   for word in words[1..] {
     if Dynamic.from_name(word.utf8_lossy()) is some(dynamic) {
       part.loudness = dynamic.loudness
@@ -59,7 +76,7 @@ fn Reader.start_section(edit self, words: [[u8]]) {
 }
 
 // Reads a rest, a note or a chord, with or without a length.
-fn Reader.read_chord(edit self, word: [u8], edit part: Part) {
+fn Reader.read_chord(edit self, word: [u8], edit part: Voice) {
   (names, length) = word.cut(':')
   if length is some(beats) { part.note_pulses = parse_length(beats) }
   start = @section.tick_at(part.pulses)
@@ -70,7 +87,7 @@ fn Reader.read_chord(edit self, word: [u8], edit part: Part) {
   if start >= end { fail expected("a note that lasts at least one tick", word) }
   for name in names.split('+') {
     pitch = parse_pitch(name) else fail expected("a note, a rest or a dynamic", word)
-    @notes.push(Note { start, end, pitch, loudness: part.loudness })
+    @notes.push(Note { start, end, pitch, loudness: part.loudness, part: part.number })
   }
 }
 

@@ -17,13 +17,25 @@ test "a tempo line starts every part again, after the longest" {
     == [(0, 24_000, 60), (48_000, 60_000, 62), (48_000, 60_000, 64)]
 }
 
+test "the parts are those with notes, in order of first mention" {
+  parsed = parse("late: r\ntacet: r\nearly: C4\ntempo 60\nlate: D4")
+  expect parsed.parts.map(part => part.name) == ["late", "early"]
+  expect parsed.notes.map(note => Int(note.part)) == [1, 0]
+}
+
+test "a name that's empty or can't be printed gets a stand-in that no other part has" {
+  text = concat([": C4\n1~: C4\nfl", [0xfb], "te: C4\n\u{feff}a: C4\n\u{1b}: C4\nflûte: C4"])
+  expect parse(text).parts.map(part => part.name)
+    == ["1~~", "1~", "3~fl\u{fffd}te", "4~\u{feff}a", "5~\u{fffd}", "flûte"]
+}
+
 test "triplets and septuplets meet on the beat" (tempo: u8) {
   notes = parse("tempo {Int(tempo) + 1}\na: C4:1/3 C4 C4\nb: r:6/7 D4:1/7").notes
   expect notes[2].end == notes[3].end
 }
 
 test "a score may be empty, end in a rest, or last six hours" {
-  expect parse("") == Score { notes: [], end: 0 }
+  expect parse("") == Score { notes: [], parts: [], end: 0 }
   expect parse("a: C4 r").end == 48_000
   expect parse("tempo 1\na: C4:360").end == ticks.max_tick
 }

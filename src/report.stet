@@ -8,6 +8,22 @@ import ./shelf { Motor }
 import ./ticks { clock_text }
 import ./trail { Lane, Trail }
 
+// All but the names is in comments, so this is an arrangement too.
+pub fn part_list(score: Score) -> Text {
+  by_part = score.notes.group_by(note => note.part)
+  var text = ""
+  for at, part in score.parts {
+    pitches = by_part[at].map(note => note.pitch)
+    (some(low), some(high)) = (pitches.min(), pitches.max()) else panic("every part has a note")
+    text.add("{part.name} # {pitches.size.with_noun("note", "notes")}")
+    text.add(", {name_of(low)} to {name_of(high)}")
+    if part.title is some(title) { text.add(", {title}") }
+    text.add("\n")
+  }
+
+  text
+}
+
 pub fn cue_sheet(motors: [Motor], cues: [Cue]) -> Text {
   var rows: List<List<Text>> = [["start", "end", "motor", "cue", "pitch", "steps"]]
   for cue in cues {

@@ -17,7 +17,13 @@ pub table Dynamic | loudness: Loudness {
 }
 
 // A note sounds from its start up to, but not including, its end.
-pub data Note { start: Tick, end: Tick, pitch: Pitch, loudness: Loudness } where start < end
+pub data Note {
+  start: Tick,
+  end: Tick,
+  pitch: Pitch,
+  loudness: Loudness,
+  part: Size = 0,  // Its place in the score's parts.
+} where start < end
 
 pub fn Note.is_long(self) -> Bool { @end - @start >= ticks_per_second / 2 }
 
@@ -29,11 +35,29 @@ pub fn is_loud(sounding: [Note]) -> Bool {
   sounding.sum(note => note.loudness * note.loudness) >= Dynamic.ff.loudness * Dynamic.ff.loudness
 }
 
+pub data Part {
+  name: Text,           // One printable word, which no other part has as its name or its spelling.
+  spelling: List<u8>,   // The name as the score has it. That differs if it isn't such a word.
+  title: Text? = none,  // Its MIDI track's name.
+}
+
 pub data Score {
   notes: List<Note>,    // In any order.
+  parts: List<Part>,    // Only those that have notes.
   end: Tick,            // This takes in any closing rest.
   unpitched: Size = 0,  // How many drum beats and notes of no length there were besides.
 } where every note in notes { note.end <= end }
+
+// A reader numbers every part that might have notes. This closes the gaps that the others leave,
+// and returns the number that each remaining part had.
+pub fn renumber_parts(edit notes: [Note]) -> List<Size> {
+  var places = Map<Size, Size>()
+  for note in notes { places[note.part] = 0 }
+  numbers = places.keys().sorted()
+  for place, number in numbers { places[number] = place }
+  for edit note in notes { note.part = places[note.part] }
+  numbers
+}
 
 pub fn too_long() -> Mistake {
   Mistake { message: "the score is longer than {max_hours} hours" }
