@@ -4,6 +4,8 @@ import io
 import sockets
 import system
 import tasks
+import ./arrangement
+import ./arranger { Arranged }
 import ./chart
 import ./lines { Mistake }
 import ./midi
@@ -22,12 +24,14 @@ import ./trail { Trail }
 data Options {
   score: cli.File,         // the music, as text or a MIDI file
   shelf: cli.File?,        // use the motors that this file lists
+  arrange: cli.File?,      // rank and change the parts as this file says
   audio: cli.FileOrDash?,  // write the sound as a WAV file
   chart: cli.FileOrDash?,  // draw every head's position as an SVG file
   cues: Bool,              // list what each motor does, and when
   parts: Bool,             // list the score's parts, and play nothing
 }
-  where not parts or (shelf is none and audio is none and chart is none and not cues),
+  where not parts
+      or (shelf is none and arrange is none and audio is none and chart is none and not cues),
     "--parts takes no other option"
 
 Options is cli.Cli { score as "SCORE" }
@@ -53,14 +57,16 @@ fn run_command_line() -> u8 {
 }
 
 fn run(options: Options) {
-  // What's planned is the whole score that was read, on the shelf that was read.
+  // What's planned is the whole score that was read, or its arrangement, on the shelf that was
+  // read.
   claim before planner.plan(planned, _) {
     any shelf.parse(_) returned listed { planned == listed }
   }
 
   claim before planner.plan(_, notes) {
     (any midi.parse(_) returned music { notes == music.notes })
-      or any notation.parse(_) returned music { notes == music.notes }
+      or (any notation.parse(_) returned music { notes == music.notes })
+      or any arranger.arrange(_, _) returned made { notes == made.score.notes }
   }
 
   // The timer gets the same motors, and every cue of the plan.
@@ -70,12 +76,12 @@ fn run(options: Options) {
 
   refuse_overwrites(options)
   is_stdout_taken = is_stdout(options.audio) or is_stdout(options.chart)
-  score = load(options.score, bytes => {
+  written = load(options.score, bytes => {
     if midi.is_midi(bytes) { midi.parse(bytes) } else { notation.parse(bytes) }
   })
 
   if options.parts {
-    return io.with_stdout(write => write(report.part_list(score)))
+    return io.with_stdout(write => write(report.part_list(written)))
   }
 
   motors = match options.shelf {
@@ -83,6 +89,13 @@ fn run(options: Options) {
     none => shelf.parse(shelf.standard)
   }
 
+  var arranged: Arranged? = none
+  if options.arrange is some(file) {
+    treatments = load(file, bytes => arrangement.parse(bytes, written))
+    arranged = arranger.arrange(written, treatments)
+  }
+
+  score = arranged?.score else written
   plan = planner.plan(motors, score.notes)
   cues = plan.schedule.cues
   trail = perform(motors, cues, score.end, options.audio)
@@ -93,7 +106,8 @@ fn run(options: Options) {
 
   var text = if options.cues { report.cue_sheet(motors, cues) + "\n" } else { "" }
   text.add(report.motor_table(motors, cues, trail) + "\n")
-  text.add(report.summary(motors, score, plan))
+  if arranged?.tallies is some(tallies) { text.add(report.part_table(score, tallies, plan) + "\n") }
+  text.add(report.summary(motors, score, plan, names_parts: arranged is not none))
   if is_stdout_taken {
     io.print_error(text.trim_end())
   } else {
@@ -140,6 +154,7 @@ fn refuse_overwrites(options: Options) {
 
   var taken: List<Path> = [options.score.path()]
   if options.shelf is some(file) { taken.push(file.path()) }
+  if options.arrange is some(file) { taken.push(file.path()) }
   for named in [options.audio, options.chart] {
     file = named else continue
     output = path_to_compare(file) else continue

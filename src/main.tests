@@ -102,6 +102,15 @@ test "an output can't overwrite an input, or the other output" with scenarios {
   })
 }
 
+test "an output can't overwrite the arrangement" with scenarios {
+  option = each("--audio", "--chart")
+  with_tool(() => {
+    result = run_command("tune --arrange empty {option} ./empty")
+    expect result.exit_code == 2 and result.stderr.contains("would overwrite")
+    expect read_file("empty") == ""
+  })
+}
+
 test "whatever fails, the audio is whole or isn't there" with scenarios {
   with_tool(() => check_all_or_nothing("empty --audio out.wav"))
 }
@@ -148,7 +157,7 @@ test "--parts lists those with notes, and plays nothing" with scenarios {
 }
 
 test "--parts takes no other option" with scenarios {
-  other = each("--shelf pair", "--audio out", "--chart out", "--cues")
+  other = each("--shelf pair", "--arrange empty", "--audio out", "--chart out", "--cues")
   with_tool(() => {
     result = run_command("tune --parts {other}")
     expect result.exit_code == 2 and result.stderr.contains("--parts takes no other option")
@@ -174,5 +183,54 @@ test "a MIDI file's parts are listed with their tracks' names" with scenarios {
     write_file("song", legato_song())
     expect run_command("song --parts")
       == CommandResult { stdout: "t2c1 # 2 notes, C4 to D4, Melody\n" }
+  })
+}
+
+// Plays a song as it's arranged, and returns the report with its cues.
+fn arranged_report(song: [u8], motors: Str, arrangement: Str) -> Text {
+  write_file("song", song)
+  write_file("shelf", motors)
+  write_file("arr", arrangement)
+  result = run_command("song --shelf shelf --arrange arr --cues")
+  expect result.exit_code == 0 and result.stderr == ""
+  result.stdout
+}
+
+test "the report on an arrangement has a table of parts, and names them" with scenarios {
+  song = "tempo 60\npad: p C3:4\nhorn: C7\nbell: D7\ntune: p A5"
+  with_tool(() => {
+    expect arranged_report(song, "one floppy C1 A4 500 30", "tune -12\npad mute") == """
+        start      end  motor  cue   pitch  steps
+      0:00.00  0:01.00  one    play  A4       440
+
+      motor  notes  seeks  clicks  head position
+      one        1      0       0  ▂▂▃▃▄▄▅▅▆▇▇▇▇▇▇▇▇▇▇▇▇▇▇▇▇▇▇▇▇▇▇▇▇▇▇▇▇▇▇▇▇▇▇▇
+
+      part  notes  dropped  left out
+      tune      1        0         0
+      pad       1        1         0
+      horn      1        0         1
+      bell      1        0         1
+
+      Left out D7 of bell at 0:00.00: no motor reaches it.
+      Left out C7 of horn at 0:00.00: no motor reaches it.
+      Played 1 of 3 notes in 0:04.00.
+
+      """
+  })
+}
+
+test "a mistake in an arrangement names its line, and writes nothing" with scenarios {
+  (arrangement, message) = each(
+    ("tune\n\ntuba fold\n", "line 3: expected a part that --parts lists, but found 'tuba'"),
+    ("pad\ntune +48\n", "line 2: +48 takes a note outside C-1 to G9"),
+  )
+
+  with_tool(() => {
+    write_file("song", "tune: C4 G#5\npad: C3:2\n")
+    write_file("arr", arrangement)
+    expect run_command("song --arrange arr --audio out.wav --chart out.svg")
+      == CommandResult { exit_code: 1, stderr: "orchestra: arr: {message}\n" }
+    expect read_file_bytes("out.wav") is none and read_file("out.svg") is none
   })
 }

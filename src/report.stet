@@ -1,9 +1,10 @@
 // What's printed on the terminal.
 import unicode
+import ./arranger { Tally }
 import ./pitch { name_of }
 import ./planner { Plan }
 import ./schedule { Cue }
-import ./score { Note, Score }
+import ./score { Note, Score, count_by_part }
 import ./shelf { Motor }
 import ./ticks { clock_text }
 import ./trail { Lane, Trail }
@@ -73,12 +74,23 @@ fn sparkline(motor: Motor, lane: Lane) -> Text {
   line
 }
 
-pub fn summary(motors: [Motor], score: Score, plan: Plan) -> Text {
+pub fn part_table(score: Score, tallies: [Tally], plan: Plan) -> Text {
+  left_out = count_by_part(plan.left_out, tallies.size)
+  var rows: List<List<Text>> = [["part", "notes", "dropped", "left out"]]
+  for at in List.filled_by(tallies.size, at => at).sorted_by(at => tallies[at].rank) {
+    counts = [tallies[at].written, tallies[at].dropped, left_out[at]]
+    rows.push([score.parts[at].name] + counts.map(count => "{count}"))
+  }
+
+  unicode.format_table(rows, [:left, :right, :right, :right])
+}
+
+pub fn summary(motors: [Motor], score: Score, plan: Plan, names_parts: Bool) -> Text {
   var text = ""
   for note in plan.left_out {
-    text.add(
-      "Left out {name_of(note.pitch)} at {clock_text(note.start)}: {excuse(motors, note)}.\n"
-    )
+    text.add("Left out {name_of(note.pitch)}")
+    if names_parts { text.add(" of {score.parts[note.part].name}") }
+    text.add(" at {clock_text(note.start)}: {excuse(motors, note)}.\n")
   }
 
   if score.unpitched > 0 {

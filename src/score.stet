@@ -48,6 +48,12 @@ pub data Score {
   unpitched: Size = 0,  // How many drum beats and notes of no length there were besides.
 } where every note in notes { note.end <= end }
 
+pub fn count_by_part(notes: [Note], part_count: Size) -> List<Size> {
+  var counts = List.filled(part_count, Size(0))
+  for note in notes { counts[note.part] += 1 }
+  counts
+}
+
 // A reader numbers every part that might have notes. This closes the gaps that the others leave,
 // and returns the number that each remaining part had.
 pub fn renumber_parts(edit notes: [Note]) -> List<Size> {

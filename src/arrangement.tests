@@ -1,0 +1,66 @@
+import ./notation
+import ./report
+
+const song = "tune: C4 G#5\ntacet: r\npad: C3:2\nbass: C2"
+
+test "the lines rank the parts, and the rest share the lowest rank" {
+  expect parse("\u{feff}# mine\r\n\r\nbass +12 # up\r\n", notation.parse(song))
+    == [Treatment { rank: 1 }, Treatment { rank: 1 }, Treatment { rank: 0, shift: 12 }]
+  expect parse("pad mute\ntune -1\nbass", notation.parse(song)).map(it => Int(it.rank)) == [1, 0, 2]
+}
+
+fn refusal(text: Str) -> Text {
+  _ = parse(text, notation.parse(song)) catch Mistake(e) { return e.message }
+  "accepted"
+}
+
+test refusal {
+  ""                               => "accepted"
+  "tune\n\ntuba mute"              => "line 3: expected a part that --parts lists, but found 'tuba'"
+  "tacet"                          => "line 1: expected a part that --parts lists, but found 'tacet'"
+  "tune 12"                        => "line 1: expected mute or a shift such as -12, but found '12'"
+  "tune +"                         => "line 1: expected mute or a shift such as -12, but found '+'"
+  "tune +-1"                       => "line 1: expected mute or a shift such as -12, but found '+-1'"
+  "tune\npad\ntune"                => "line 3: 'tune' is given twice"
+  "tune mute +1 mute"              => "line 1: 'mute' is given twice"
+  "tune +0 -0"                     => "line 1: a part can have only one shift"
+  "tune mute +1 +2"                => "line 1: a part can have only one shift"
+  "tune +47\npad -48"              => "accepted"
+  "pad\ntune +48"                  => "line 2: +48 takes a note outside C-1 to G9"
+  "pad -49"                        => "line 1: -49 takes a note outside C-1 to G9"
+  "pad +9223372036854775807"       => "line 1: +9223372036854775807 takes a note outside C-1 to G9"
+  "pad -99999999999999999999"      => "line 1: -99999999999999999999 takes a note outside C-1 to G9"
+  "pad +99999999999999999999 mute" => "accepted"
+}
+
+test "a part with a stand-in name answers to its own spelling too" {
+  flute = concat(["fl", [0xfb], "te"])
+  music = notation.parse(concat([flute, ": C4"]))
+  expect parse(concat([flute, " mute"]), music) == [Treatment { rank: 0, mute: true }]
+  expect parse(concat(["1~fl\u{fffd}te\n", flute]), music) fails Mistake { .. }
+}
+
+type Piece = Int where 0 <= it < 10
+
+test "whatever the parts are called, their list is an arrangement that names each in turn" (
+  names: List<List<Piece>>,
+) {
+  pieces: List<List<u8>> = [
+    [0],
+    [0x0b],
+    [0xff],
+    [0xef, 0xbb, 0xbf],
+    [0xef, 0xbf, 0xbd],
+    ['1'],
+    ['2'],
+    ['~'],
+    ['#'],
+    [':'],
+  ]
+  music = notation.parse(names.flat_map(name => {
+    concat(["\n", name.first_items(3).flat_map(piece => pieces[piece]), ": C4"])
+  }))
+
+  expect parse(report.part_list(music), music)
+    == List.filled_by(music.parts.size, rank => Treatment { rank })
+}
