@@ -11,6 +11,7 @@ pub data Treatment {
   rank: Size,  // The highest is 0.
   mute: Bool = false,
   shift: Shift = 0,
+  mono: Bool = false,
 }
 
 // Returns a treatment for each of the score's parts.
@@ -38,8 +39,10 @@ fn parse_treatment(words: [[u8]], rank: Size, notes: [Note]) -> Treatment {
     if words[..at].has(word) { fail given_twice(word) }
     if word == "mute" {
       treatment.mute = true
+    } else if word == "mono" {
+      treatment.mono = true
     } else if not is_shift(word) {
-      fail expected("mute or a shift such as -12", word)
+      fail expected("mute, mono or a shift such as -12", word)
     } else if shift is none {
       shift = word
     } else {

@@ -18,9 +18,9 @@ test refusal {
   ""                               => "accepted"
   "tune\n\ntuba mute"              => "line 3: expected a part that --parts lists, but found 'tuba'"
   "tacet"                          => "line 1: expected a part that --parts lists, but found 'tacet'"
-  "tune 12"                        => "line 1: expected mute or a shift such as -12, but found '12'"
-  "tune +"                         => "line 1: expected mute or a shift such as -12, but found '+'"
-  "tune +-1"                       => "line 1: expected mute or a shift such as -12, but found '+-1'"
+  "tune 12"                        => "line 1: expected mute, mono or a shift such as -12, but found '12'"
+  "tune +"                         => "line 1: expected mute, mono or a shift such as -12, but found '+'"
+  "tune +-1"                       => "line 1: expected mute, mono or a shift such as -12, but found '+-1'"
   "tune\npad\ntune"                => "line 3: 'tune' is given twice"
   "tune mute +1 mute"              => "line 1: 'mute' is given twice"
   "tune +0 -0"                     => "line 1: a part can have only one shift"

@@ -11,9 +11,13 @@ pub data Arranged {
 
 // There has to be a treatment for each part.
 pub fn arrange(score: Score, treatments: [Treatment]) -> Arranged {
-  notes = score.notes
+  shifted = score.notes
     .filter(note => not treatments[note.part].mute)
     .map(note => Note { ..note, pitch: note.pitch + treatments[note.part].shift })
+
+  // Parts that share a rank aren't mono, so they keep the order that settles a tie between them.
+  notes = shifted.filter(note => not treatments[note.part].mono)
+    + one_at_a_time(shifted.filter(note => treatments[note.part].mono))
 
   written = count_by_part(score.notes, treatments.size)
   kept = count_by_part(notes, treatments.size)
@@ -24,4 +28,20 @@ pub fn arrange(score: Score, treatments: [Treatment]) -> Arranged {
   })
 
   Arranged { score: Score { ..score, notes }, tallies }
+}
+
+// Makes each part a single line of notes.
+fn one_at_a_time(notes: [Note]) -> List<Note> {
+  queue = notes.sorted_by(note => (note.part, note.start, -note.pitch, -note.end, -note.loudness))
+  var kept = List<Note>()
+  for note in queue {
+    if edit kept.last() is some(last) and last.part == note.part {
+      if last.start == note.start { continue }
+      last.end = min(last.end, note.start)
+    }
+
+    kept.push(note)
+  }
+
+  kept
 }

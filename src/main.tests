@@ -234,3 +234,20 @@ test "a mistake in an arrangement names its line, and writes nothing" with scena
     expect read_file_bytes("out.wav") is none and read_file("out.svg") is none
   })
 }
+
+test "mono mends notes that overlap, and counts none as lost" with scenarios {
+  motors = "one scanner C4 C5 1000 30"
+  with_tool(() => {
+    expect arranged_report(legato_song(), motors, "t2c1").contains("Left out D4 of t2c1 at 0:00.50")
+    mended = arranged_report(legato_song(), motors, "t2c1 mono")
+    expect mended.contains("0:00.00  0:00.50  one    play  C4       131\n0:00.50  0:01.00  one")
+    expect mended.ends_with("""
+      part  notes  dropped  left out
+      t2c1      2        0         0
+
+      Left out 1 beat with no pitch or no length.
+      Played 2 of 2 notes in 0:01.00.
+
+      """)
+  })
+}

@@ -32,7 +32,7 @@ pub fn steps_of(motors: [Motor], cues: [Cue]) -> List<Step> {
 type Small = Int where 0 <= it < 12
 
 pub data MotorSketch { low: Small, span: Small, travel: Small }
-pub data NoteSketch { start: Small, length: Small, pitch: Small, dynamic: Dynamic }
+pub data NoteSketch { start: Small, length: Small, pitch: Small, dynamic: Dynamic, part: Small }
 pub data Concert { shelf: List<MotorSketch>, score: List<NoteSketch> }
 
 pub fn Concert.motors(self) -> List<Motor> {
@@ -46,8 +46,11 @@ pub fn Concert.notes(self) -> List<Note> {
   @score.map(sketch => Note {
     ..note_at(125 * sketch.start, 125 * (sketch.start + sketch.length + 1), 36 + 2 * sketch.pitch),
     loudness: sketch.dynamic.loudness,
+    part: sketch.part % concert_parts,
   })
 }
+
+pub const concert_parts = 4
 
 // No note of a generated concert goes on past this tick.
 pub const concert_end = 3 * 48_000
