@@ -12,6 +12,7 @@ pub data Treatment {
   mute: Bool = false,
   shift: Shift = 0,
   mono: Bool = false,
+  fold: Bool = false,
 }
 
 // Returns a treatment for each of the score's parts.
@@ -41,8 +42,10 @@ fn parse_treatment(words: [[u8]], rank: Size, notes: [Note]) -> Treatment {
       treatment.mute = true
     } else if word == "mono" {
       treatment.mono = true
+    } else if word == "fold" {
+      treatment.fold = true
     } else if not is_shift(word) {
-      fail expected("mute, mono or a shift such as -12", word)
+      fail expected("mute, mono, fold or a shift such as -12", word)
     } else if shift is none {
       shift = word
     } else {

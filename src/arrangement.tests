@@ -9,6 +9,12 @@ test "the lines rank the parts, and the rest share the lowest rank" {
   expect parse("pad mute\ntune -1\nbass", notation.parse(song)).map(it => Int(it.rank)) == [1, 0, 2]
 }
 
+test "the words may come in any order" {
+  words = each("mono +2 fold", "fold mono +02", "+2 fold mono")
+  expect parse("tune {words}", notation.parse(song))[0]
+    == Treatment { rank: 0, shift: 2, mono: true, fold: true }
+}
+
 fn refusal(text: Str) -> Text {
   _ = parse(text, notation.parse(song)) catch Mistake(e) { return e.message }
   "accepted"
@@ -18,9 +24,9 @@ test refusal {
   ""                               => "accepted"
   "tune\n\ntuba mute"              => "line 3: expected a part that --parts lists, but found 'tuba'"
   "tacet"                          => "line 1: expected a part that --parts lists, but found 'tacet'"
-  "tune 12"                        => "line 1: expected mute, mono or a shift such as -12, but found '12'"
-  "tune +"                         => "line 1: expected mute, mono or a shift such as -12, but found '+'"
-  "tune +-1"                       => "line 1: expected mute, mono or a shift such as -12, but found '+-1'"
+  "tune 12"                        => "line 1: expected mute, mono, fold or a shift such as -12, but found '12'"
+  "tune +"                         => "line 1: expected mute, mono, fold or a shift such as -12, but found '+'"
+  "tune +-1"                       => "line 1: expected mute, mono, fold or a shift such as -12, but found '+-1'"
   "tune\npad\ntune"                => "line 3: 'tune' is given twice"
   "tune mute +1 mute"              => "line 1: 'mute' is given twice"
   "tune +0 -0"                     => "line 1: a part can have only one shift"

@@ -1,5 +1,6 @@
 import random
-import ./samples { Concert, concert_end, concert_parts, note_at }
+import ./pitch { Range }
+import ./samples { Concert, concert_end, concert_parts, motor_of, note_at }
 import ./score { Part }
 
 test "mono keeps the highest, then the longest, then the loudest" {
@@ -20,8 +21,23 @@ test "mono ends a note at its own part's next, and never draws one out" {
     == [note_at(0, 100), note_at(100, 200), note_at(300, 400), other]
 }
 
-// What the ticket's words make of one written note, or none if it's dropped.
-fn plainly_arranged(notes: [Note], at: Int, treatment: Treatment) -> Note? {
+fn plainly_folded(pitch: Pitch, motors: [Motor]) -> Pitch {
+  reached = List.filled_by(128, other => other).filter(other => {
+    (other - pitch) % 12 == 0 and motors.any(motor => motor.range.low <= other <= motor.range.high)
+  })
+
+  reached.min_by(other => ((other - pitch).abs(), other)) else pitch
+}
+
+test "a note folds to the nearest octave that's reached, from either end of the scale" (
+  ranges: List<Range>,
+) {
+  motors = ranges.map(range => Motor { ..motor_of(1), range })
+  for pitch in 0..128 { expect fold(pitch, motors) == plainly_folded(pitch, motors) }
+}
+
+// What README.md's words make of one written note before it's folded, or none if it's dropped.
+fn plainly_thinned(notes: [Note], at: Int, treatment: Treatment) -> Note? {
   if treatment.mute { return none }
   var note = notes[at]
   for other_at, other in notes {
@@ -43,18 +59,30 @@ test "an arrangement does to each note what a plain model does" (concert: Concer
     mute: rng.below(5) == 0,
     shift: rng.below(61) - 30,
     mono: rng.below(2) == 0,
+    fold: rng.below(2) == 0,
   })
 
-  notes = concert.notes()
+  (motors, notes) = (concert.motors(), concert.notes())
   parts = List.filled(concert_parts, Part { name: "p", spelling: [] })
-  arranged = arrange(Score { notes, parts, end: concert_end }, treatments)
+  arranged = arrange(Score { notes, parts, end: concert_end }, treatments, motors)
   expect arranged.score.end == concert_end
   for part, treatment in treatments {
     written = notes.filter(note => note.part == part)
-    fates = List.filled_by(written.size, at => plainly_arranged(written, at, treatment))
+    thinned = List
+      .filled_by(written.size, at => plainly_thinned(written, at, treatment))
+      .filter_map(note => note)
+    final = thinned.map(note => Note {
+      ..note,
+      pitch: if treatment.fold { plainly_folded(note.pitch, motors) } else { note.pitch },
+    })
+
     expect arranged.score.notes.filter(note => note.part == part).sorted_by(note => note.start)
-      == fates.filter_map(fate => fate).sorted_by(note => note.start)
-    expect arranged.tallies[part]
-      == Tally { rank: part, written: written.size, dropped: fates.count(fate => fate is none) }
+      == final.sorted_by(note => note.start)
+    expect arranged.tallies[part] == Tally {
+      rank: part,
+      written: written.size,
+      dropped: written.size - final.size,
+      folded: List.filled_by(final.size, at => Int(final[at] != thinned[at])).sum(),
+    }
   }
 }

@@ -66,7 +66,7 @@ fn run(options: Options) {
   claim before planner.plan(_, notes) {
     (any midi.parse(_) returned music { notes == music.notes })
       or (any notation.parse(_) returned music { notes == music.notes })
-      or any arranger.arrange(_, _) returned made { notes == made.score.notes }
+      or any arranger.arrange(_, _, _) returned made { notes == made.score.notes }
   }
 
   // The timer gets the same motors, and every cue of the plan.
@@ -92,7 +92,7 @@ fn run(options: Options) {
   var arranged: Arranged? = none
   if options.arrange is some(file) {
     treatments = load(file, bytes => arrangement.parse(bytes, written))
-    arranged = arranger.arrange(written, treatments)
+    arranged = arranger.arrange(written, treatments, motors)
   }
 
   score = arranged?.score else written

@@ -76,13 +76,13 @@ fn sparkline(motor: Motor, lane: Lane) -> Text {
 
 pub fn part_table(score: Score, tallies: [Tally], plan: Plan) -> Text {
   left_out = count_by_part(plan.left_out, tallies.size)
-  var rows: List<List<Text>> = [["part", "notes", "dropped", "left out"]]
+  var rows: List<List<Text>> = [["part", "notes", "dropped", "folded", "left out"]]
   for at in List.filled_by(tallies.size, at => at).sorted_by(at => tallies[at].rank) {
-    counts = [tallies[at].written, tallies[at].dropped, left_out[at]]
+    counts = [tallies[at].written, tallies[at].dropped, tallies[at].folded, left_out[at]]
     rows.push([score.parts[at].name] + counts.map(count => "{count}"))
   }
 
-  unicode.format_table(rows, [:left, :right, :right, :right])
+  unicode.format_table(rows, [:left, :right, :right, :right, :right])
 }
 
 pub fn summary(motors: [Motor], score: Score, plan: Plan, names_parts: Bool) -> Text {
