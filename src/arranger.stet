@@ -13,9 +13,11 @@ pub data Arranged {
 
 // There has to be a treatment for each part.
 pub fn arrange(score: Score, treatments: [Treatment], motors: [Motor]) -> Arranged {
-  shifted = score.notes
-    .filter(note => not treatments[note.part].mute)
-    .map(note => Note { ..note, pitch: note.pitch + treatments[note.part].shift })
+  shifted = score.notes.filter(note => not treatments[note.part].mute).map(note => Note {
+    ..note,
+    pitch: note.pitch + treatments[note.part].shift,
+    rank: treatments[note.part].rank,
+  })
 
   // Parts that share a rank aren't mono, so they keep the order that settles a tie between them.
   thinned = shifted.filter(note => not treatments[note.part].mono)

@@ -48,8 +48,7 @@ fn plainly_thinned(notes: [Note], at: Int, treatment: Treatment) -> Note? {
     if other.start == note.start and is_better { return none }
   }
 
-  note.pitch += treatment.shift
-  note
+  Note { ..note, pitch: note.pitch + treatment.shift, rank: treatment.rank }
 }
 
 test "an arrangement does to each note what a plain model does" (concert: Concert, seed: u32) {
@@ -85,4 +84,11 @@ test "an arrangement does to each note what a plain model does" (concert: Concer
       folded: List.filled_by(final.size, at => Int(final[at] != thinned[at])).sum(),
     }
   }
+}
+
+test "an empty arrangement leaves the score as it was, in the same order" (concert: Concert) {
+  parts = List.filled(concert_parts, Part { name: "p", spelling: [] })
+  music = Score { notes: concert.notes(), parts, end: concert_end }
+  expect arrange(music, List.filled(concert_parts, Treatment { rank: 0 }), concert.motors()).score
+    == music
 }

@@ -47,10 +47,10 @@ pub fn plan(motors: [Motor], notes: [Note]) -> Plan {
     result.mentions(written) == notes.count(note => note == written)
   }
 
-  claim rules.longest_choose_first(result.schedule.cues)
+  claim rules.choose_in_turn(result.schedule.cues)
 
-  // In a chord, the longest note chooses first, and then the highest.
-  queue = notes.sorted_by(note => (note.start, -note.end, -note.pitch))
+  // In a chord, the highest part chooses first, then the longest note, and then the highest.
+  queue = notes.sorted_by(note => (note.start, note.rank, -note.end, -note.pitch))
   var planned = Plan { schedule: Schedule(motors) }, seating = Seating([], [])
   for at, note in queue {
     invariant every written: Note {

@@ -12,6 +12,12 @@ test "a chord with too many notes keeps the longest, and then the highest" {
   expect planned.left_out == [chord[0]]
 }
 
+test "a higher part chooses before a longer or a higher note" {
+  chord = [Note { ..note_at(0, 900, pitch: 55), rank: 1 }, note_at(0, 100)]
+  planned = plan([motor_of(200)], chord)
+  expect planned.schedule.cues.map(cue => cue.note) == [chord[1]] and planned.left_out == [chord[0]]
+}
+
 test "a note that no motor reaches is left out" {
   expect plan([motor_of(200, high: 44)], [note_at(0, 100)]).left_out == [note_at(0, 100)]
 }

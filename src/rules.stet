@@ -63,8 +63,9 @@ pub spec fn long_notes_fit(motors: [Motor], cues: [Cue]) -> Bool {
   }
 }
 
-// Of notes that start together, no shorter one is given a motor before a longer one.
-pub spec fn longest_choose_first(cues: [Cue]) -> Bool {
+// Of notes that start together, none is given a motor before a higher part's, or before a longer
+// one of its own rank.
+pub spec fn choose_in_turn(cues: [Cue]) -> Bool {
   every later in 0..cues.size {
     every earlier in 0..later {
       if cues[later].purpose is :play { may_precede(cues[earlier], cues[later].note) }
@@ -73,7 +74,9 @@ pub spec fn longest_choose_first(cues: [Cue]) -> Bool {
 }
 
 pub spec fn may_precede(cue: Cue, note: Note) -> Bool {
-  if cue.purpose is :play and cue.note.start == note.start { cue.note.end >= note.end }
+  if cue.purpose is :play and cue.note.start == note.start {
+    cue.note.rank < note.rank or (cue.note.rank == note.rank and cue.note.end >= note.end)
+  }
 }
 
 pub spec fn is_long(note: Note) -> Bool { 2 * (note.end - note.start) >= ticks_per_second }

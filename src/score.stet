@@ -23,6 +23,7 @@ pub data Note {
   pitch: Pitch,
   loudness: Loudness,
   part: Size = 0,  // Its place in the score's parts.
+  rank: Size = 0,  // Its part's rank in an arrangement. The highest is 0.
 } where start < end
 
 pub fn Note.is_long(self) -> Bool { @end - @start >= ticks_per_second / 2 }
