@@ -1,4 +1,5 @@
 // Turns a score into cues for the motors.
+import ./cutting
 import ./lookahead
 import ./rules
 import ./schedule { Schedule }
@@ -10,6 +11,9 @@ import ./ticks { Tick, max_tick }
 
 pub data Passage { start: Tick, end: Tick } where start < end
 
+// A note that lost its motor, and the note of a higher part that took it.
+pub data Cut { note: Note, cause: Note }
+
 spec fn is_within(passages: [Passage], tick: Int) -> Bool {
   any passage in passages { passage.start <= tick < passage.end }
 }
@@ -17,6 +21,7 @@ spec fn is_within(passages: [Passage], tick: Int) -> Bool {
 pub type Plan {
   pub readonly schedule: Schedule,
   pub readonly left_out: List<Note> = [],
+  pub readonly cuts: List<Cut> = [],
   pub readonly loud_passages: List<Passage> = [],
   now: Tick = 0,              // How far the planning has got.
   sounding: List<Note> = [],  // The notes that are being played then.
@@ -135,11 +140,23 @@ fn Plan.assign(edit self, note: Note, upcoming: [Note], edit seating: Seating) {
     @left_out == old @left_out
   }
 
-  match lookahead.choose_motor(@schedule.players, note, upcoming, edit seating) {
-    some(motor) => {
-      @schedule.play(motor, note)
-      @sounding.push(note)
-    }
-    none => @left_out.push(note)
+  if lookahead.choose_motor(@schedule.players, note, upcoming, edit seating) is some(motor) {
+    @play(motor, note)
+  } else if cutting.choose_motor(@schedule, note) is some(motor) {
+    @cut(motor, note)
+    @play(motor, note)
+  } else {
+    @left_out.push(note)
   }
+}
+
+fn Plan.play(edit self, motor: Size, note: Note) {
+  @schedule.play(motor, note)
+  @sounding.push(note)
+}
+
+fn Plan.cut(edit self, motor: Size, cause: Note) {
+  note = @schedule.cut(motor, @now)
+  @sounding.remove(@sounding.find(note) else panic("a note that's cut was sounding"))
+  @cuts.push(Cut { note, cause })
 }

@@ -75,14 +75,15 @@ fn sparkline(motor: Motor, lane: Lane) -> Text {
 }
 
 pub fn part_table(score: Score, tallies: [Tally], plan: Plan) -> Text {
+  cuts = count_by_part(plan.cuts.map(cut => cut.note), tallies.size)
   left_out = count_by_part(plan.left_out, tallies.size)
-  var rows: List<List<Text>> = [["part", "notes", "dropped", "folded", "left out"]]
+  var rows: List<List<Text>> = [["part", "notes", "dropped", "folded", "cut", "left out"]]
   for at in List.filled_by(tallies.size, at => at).sorted_by(at => tallies[at].rank) {
-    counts = [tallies[at].written, tallies[at].dropped, tallies[at].folded, left_out[at]]
+    counts = [tallies[at].written, tallies[at].dropped, tallies[at].folded, cuts[at], left_out[at]]
     rows.push([score.parts[at].name] + counts.map(count => "{count}"))
   }
 
-  unicode.format_table(rows, [:left, :right, :right, :right, :right])
+  unicode.format_table(rows, [:left, :right, :right, :right, :right, :right])
 }
 
 pub fn summary(motors: [Motor], score: Score, plan: Plan, names_parts: Bool) -> Text {
@@ -95,6 +96,11 @@ pub fn summary(motors: [Motor], score: Score, plan: Plan, names_parts: Bool) -> 
 
   if score.unpitched > 0 {
     text.add("Left out {score.unpitched.with_noun("beat", "beats")} with no pitch or no length.\n")
+  }
+
+  for cut in plan.cuts {
+    text.add("Cut {name_of(cut.note.pitch)} of {score.parts[cut.note.part].name}")
+    text.add(" at {clock_text(cut.cause.start)}, for {score.parts[cut.cause.part].name}.\n")
   }
 
   played = score.notes.size - plan.left_out.size

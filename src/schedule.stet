@@ -1,9 +1,11 @@
 // What each motor is to do, and when. Whatever the planner decides has to get past these claims.
 import ./forecast { head_after }
+import ./head { Head }
 import ./player { Player }
 import ./rules
 import ./score { Note }
 import ./shelf { Motor }
+import ./ticks { Tick }
 
 // A motor runs either to play a note of the score, or to reposition its head.
 pub type Purpose = play | seek
@@ -11,15 +13,29 @@ pub type Purpose = play | seek
 // One run of one motor.
 pub data Cue {
   motor: Size,
-  note: Note,
+  note: Note,   // As it's really played.
   turns: Bool,  // Whether the head turns round before its first step.
   purpose: Purpose = :play,
+  uncut_end: Tick? = none,  // When the note would have ended, if it was cut for a higher part.
+} where if uncut_end is some(end) { note.end < end }
+
+pub fn Cue.is_cut(self) -> Bool { @uncut_end is not none }
+
+// The note as it was when it chose its motor.
+pub fn Cue.uncut(self) -> Note { Note { ..@note, end: @uncut_end else @note.end } }
+
+fn Cue.cut_at(self, tick: Tick) -> Cue {
+  Cue { ..self, note: Note { ..@note, end: tick }, uncut_end: @uncut().end }
 }
+
+// Which cue a motor was given last, and where its head was before that.
+data Latest { at: Size, head: Head }
 
 pub type Schedule {
   pub readonly motors: ProofOnly<List<Motor>>,
   pub readonly players: List<Player>,  // As they'll be after the last cue.
   pub readonly cues: List<Cue>,
+  latest: List<Latest?>,  // One for each motor.
 }
   claim every cue in @cues {
     cue.motor < @players.size and cue.note.end <= @players[cue.motor].free_at
@@ -44,7 +60,12 @@ pub type Schedule {
 pub fn Schedule.new(motors: [Motor]) -> Schedule {
   claim result.motors == motors and result.cues == []
 
-  Schedule { motors: proof_only(motors), players: motors.map(motor => Player(motor)), cues: [] }
+  Schedule {
+    motors: proof_only(motors),
+    players: motors.map(motor => Player(motor)),
+    cues: [],
+    latest: List.filled(motors.size, none),
+  }
 }
 
 // Whether no cue starts after that tick.
@@ -102,8 +123,33 @@ fn Schedule.add(edit self, cue: Cue) {
     rules.is_loud_during(@cues, cue.note.start, cue.note.end)
   }
 
+  @latest[cue.motor] = Latest { at: @cues.size, head: @players[cue.motor].head }
   @players[cue.motor].perform(cue.note, cue.turns)
   @cues.push(cue)
+}
+
+// The motor's latest note, if that goes on past the tick.
+pub fn Schedule.note_on(self, motor: Size, tick: Tick) -> Note? {
+  note = @cues[(try @latest[motor]).at].note
+  if tick < note.end { note } else { none }
+}
+
+// How the motor would stand, if its note ended at that tick.
+pub fn Schedule.player_if_cut(self, motor: Size, tick: Tick) -> Player {
+  latest = @latest[motor] else panic("the motor is playing")
+  cue = @cues[latest.at].cut_at(tick)
+  var player = Player { ..@players[motor], head: latest.head }
+  player.perform(cue.note, cue.turns)
+  player
+}
+
+// Ends the motor's note at that tick, and returns it as it was.
+pub fn Schedule.cut(edit self, motor: Size, tick: Tick) -> Note {
+  latest = @latest[motor] else panic("the motor is playing")
+  cue = @cues[latest.at]
+  @players[motor] = @player_if_cut(motor, tick)
+  @cues[latest.at] = cue.cut_at(tick)
+  cue.note
 }
 
 pub spec fn Schedule.times_played(self, note: Note) -> Int {

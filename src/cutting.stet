@@ -1,0 +1,25 @@
+// Chooses the motor that a note takes from a lower part, when no free one reaches it.
+import ./schedule { Schedule }
+import ./score { Note }
+
+pub fn choose_motor(schedule: Schedule, note: Note) -> Size? {
+  var best: (Size, Cost)? = none
+  for motor in 0..schedule.players.size {
+    cost = cost_of_taking(schedule, motor, note) else continue
+    if best is some((_, least)) and least <= cost { continue }
+    best = (motor, cost)
+  }
+
+  (try best).0
+}
+
+// Lower is better: the lowest part, then the best fit, and then the note that would end soonest.
+type Cost = (Int, Int, Int)
+
+// Returns none unless the motor reaches the note, and is playing a lower part.
+fn cost_of_taking(schedule: Schedule, motor: Size, note: Note) -> Cost? {
+  playing = try schedule.note_on(motor, note.start)
+  if playing.rank <= note.rank or not schedule.players[motor].range.has(note.pitch) { return none }
+  fit = if note.is_long() { Int(schedule.player_if_cut(motor, note.start).fit(note)) } else { 0 }
+  (-playing.rank, fit, playing.end)
+}
