@@ -2,8 +2,8 @@
 // really took, and uses none of the planner's forecasts.
 import random
 import ./notation
-import ./planner
-import ./samples { Concert, concert_end, motor_of, steps_of }
+import ./planner { Cut }
+import ./samples { Concert, concert_end, motor_of, note_at, steps_of }
 import ./score { Note }
 import ./shelf
 import ./timer { Step }
@@ -23,10 +23,21 @@ fn audit(motors: [Motor], notes: [Note]) {
 
   played = cues.filter(cue => cue.purpose is :play).map(cue => cue.note)
   expect played.size + plan.left_out.size == notes.size
-  for note in plan.left_out {
-    expect not witnesses.any(witness => witness.was_free_for(note))
+  for note in notes {
+    in_full = cues.count(cue => cue.purpose is :play and not cue.is_cut() and cue.note == note)
+    expect in_full
+        + plan.cuts.count(cut => cut.note == note)
+        + plan.left_out.count(it => it == note)
+      == notes.count(it => it == note)
   }
 
+  for note in plan.left_out {
+    expect not witnesses.any(witness => witness.was_free_for(note))
+    expect not witnesses.any(witness => witness.was_playing_below(note))
+  }
+
+  expect plan.cuts == cuts_made(witnesses, cues)
+  expect plan.cuts.size == cues.count(cue => cue.is_cut())
   for cue in cues {
     match cue.purpose {
       :play => check_choice(witnesses, cue)
@@ -67,17 +78,59 @@ fn Witness.was_free_for(self, note: Note) -> Bool {
     and not @cues.any(cue => cue.purpose is :play and cue.note.start <= note.start < cue.note.end)
 }
 
+fn Witness.was_playing_below(self, note: Note) -> Bool {
+  @motor.range.low <= note.pitch <= @motor.range.high
+    and @cues.any(cue => cue.note.rank > note.rank and cue.note.start <= note.start < cue.note.end)
+}
+
+// How many steps the head had ahead of it at that tick.
+fn Witness.room_at(self, tick: Int) -> Int {
+  history = @steps_before(tick)
+  position = history.last()?.position else 0
+  is_outward = history.count(step => step.reversed) % 2 == 0
+  if is_outward { @motor.travel - position } else { position }
+}
+
+// Finds the notes that took a motor from another, and checks that each took the right one.
+fn cuts_made(witnesses: [Witness], cues: [Cue]) -> List<Cut> {
+  var latest: List<Cue?> = List.filled(witnesses.size, none), cuts = List<Cut>()
+  for cue in cues {
+    if latest[cue.motor] is some(victim) and victim.is_cut() {
+      expect victim.note.end == cue.note.start and victim.note.rank > cue.note.rank
+      expect cue.purpose is :play and cue.motor == motor_to_take(witnesses, latest, cue.uncut())
+      cuts.push(Cut { note: victim.uncut(), cause: cue.uncut() })
+    }
+
+    latest[cue.motor] = cue
+  }
+
+  cuts
+}
+
+fn motor_to_take(witnesses: [Witness], latest: [Cue?], note: Note) -> Int? {
+  var choices = List<(Int, Int, Int, Int)>()
+  for at, witness in witnesses {
+    if not (witness.motor.range.low <= note.pitch <= witness.motor.range.high) { continue }
+    held = (try latest[at]).uncut()
+    if held.end <= note.start { return none }
+    ahead = witness.room_at(note.start)
+    needed = if note.end - note.start < 24_000 { 0 } else { note.steps() }
+    fit = if needed <= ahead { 0 } else if needed <= witness.motor.travel - ahead { 1 } else { 2 }
+    choices.push((-held.rank, fit, held.end, at))
+  }
+
+  (try choices.min()).3
+}
+
 fn check_choice(witnesses: [Witness], cue: Cue) {
-  if cue.note.end - cue.note.start < 24_000 { return }
+  if cue.uncut().end - cue.note.start < 24_000 { return }
   steps = witnesses[cue.motor].steps_during(cue.note)
+  needed = if cue.is_cut() { cue.uncut().steps() } else { steps.size }
   for rival in witnesses {
     if not rival.was_free_for(cue.note) { continue }
-    history = rival.steps_before(cue.note.start)
-    position = history.last()?.position else 0
-    is_outward = history.count(step => step.reversed) % 2 == 0
-    ahead = if is_outward { rival.motor.travel - position } else { position }
-    if steps.size <= ahead { expect not steps.any(step => step.reversed) }
-    if steps.size <= rival.motor.travel - ahead { expect not steps[1..].any(step => step.reversed) }
+    ahead = rival.room_at(cue.note.start)
+    if needed <= ahead { expect not steps.any(step => step.reversed) }
+    if needed <= rival.motor.travel - ahead { expect not steps[1..].any(step => step.reversed) }
   }
 }
 
@@ -94,6 +147,10 @@ test "small, crowded concerts keep the rules" (concert: Concert) {
   audit(concert.motors(), concert.notes())
 }
 
+test "so do they with ranks, on few enough motors that notes are cut" (concert: Concert) {
+  audit(concert.motors().first_items(each(1, 3, 100)), concert.ranked_notes())
+}
+
 test "ragged ones on the standard shelf do too" (seed: u32) {
   var rng = random.new(seed)
   notes = List.filled_by(120, _ => {
@@ -103,6 +160,7 @@ test "ragged ones on the standard shelf do too" (seed: u32) {
   })
 
   audit(shelf.parse(shelf.standard), notes)
+  audit(shelf.parse(shelf.standard), notes.map(note => Note { ..note, rank: rng.below(4) }))
 }
 
 test "so do the extremes of pitch, length and travel, at the very end of the longest score" (
@@ -119,6 +177,7 @@ test "so do the extremes of pitch, length and travel, at the very end of the lon
   })
 
   audit(motors, notes)
+  audit(motors, notes.map(note => Note { ..note, rank: rng.below(3) }))
 }
 
 const demo: [u8] = embed "../scores/mountain-king.score"
@@ -146,6 +205,14 @@ fn reversal_ticks(motors: [Motor], cues: [Cue], motor: Size) -> List<Int> {
   }
 
   reversals
+}
+
+test "a note that's cut sounds just as if it had been written shorter" {
+  motors = [motor_of(100)]
+  (held, cause) = (Note { ..note_at(0, 2500), rank: 1 }, note_at(1000, 1200, pitch: 50))
+  cut = planner.plan(motors, [held, cause]).schedule.cues
+  shorter = planner.plan(motors, [note_at(0, 1000), cause]).schedule.cues
+  expect cut[0].is_cut() and recorded(motors, cut) == recorded(motors, shorter)
 }
 
 test "a motor's click is heard in the audio at each of its reversals, and nowhere else" {

@@ -52,5 +52,10 @@ pub fn Concert.notes(self) -> List<Note> {
 
 pub const concert_parts = 4
 
+// The first two parts are named, and the others share the lowest rank.
+pub fn Concert.ranked_notes(self) -> List<Note> {
+  @notes().map(note => Note { ..note, rank: min(note.part, 2) })
+}
+
 // No note of a generated concert goes on past this tick.
 pub const concert_end = 3 * 48_000
