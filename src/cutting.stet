@@ -2,7 +2,20 @@
 import ./schedule { Schedule }
 import ./score { Note }
 
+// Whether the motor reaches the note, and is playing a lower part.
+pub spec fn may_take(schedule: Schedule, motor: Size, note: Note) -> Bool {
+  motor < schedule.players.size
+    and schedule.players[motor].range.has(note.pitch)
+    and schedule.note_on(motor, note.start) is some(playing)
+    and playing.rank > note.rank
+}
+
 pub fn choose_motor(schedule: Schedule, note: Note) -> Size? {
+  claim match result {
+    none => every motor in 0..schedule.players.size { not may_take(schedule, motor, note) }
+    some(motor) => may_take(schedule, motor, note)
+  }
+
   var best: (Size, Cost)? = none
   for motor in 0..schedule.players.size {
     cost = cost_of_taking(schedule, motor, note) else continue
@@ -16,8 +29,9 @@ pub fn choose_motor(schedule: Schedule, note: Note) -> Size? {
 // Lower is better: the lowest part, then the best fit, and then the note that would end soonest.
 type Cost = (Int, Int, Int)
 
-// Returns none unless the motor reaches the note, and is playing a lower part.
 fn cost_of_taking(schedule: Schedule, motor: Size, note: Note) -> Cost? {
+  claim (result is not none) == may_take(schedule, motor, note)
+
   playing = try schedule.note_on(motor, note.start)
   if playing.rank <= note.rank or not schedule.players[motor].range.has(note.pitch) { return none }
   fit = if note.is_long() { Int(schedule.player_if_cut(motor, note.start).fit(note)) } else { 0 }

@@ -48,3 +48,21 @@ pub proof fn head_rests(travel: Travel, cues: [Cue], at: Size, count: Size) {
 
   if at + 1 < count { head_rests(travel, cues, at, count - 1) }
 }
+
+// Changing one cue moves no other motor's head.
+pub proof fn others_are_unmoved(
+  travel: Travel,
+  motor: Int,
+  cues: [Cue],
+  changed: [Cue],
+  count: Size,
+) {
+  require count <= cues.size == changed.size
+  require every at in 0..count {
+    changed[at] == cues[at] or (changed[at].motor != motor and cues[at].motor != motor)
+  }
+
+  claim head_after(travel, motor, changed[..count]) == head_after(travel, motor, cues[..count])
+
+  if count > 0 { others_are_unmoved(travel, motor, cues, changed, count - 1) }
+}

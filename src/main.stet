@@ -5,7 +5,7 @@ import sockets
 import system
 import tasks
 import ./arrangement
-import ./arranger { Arranged }
+import ./arranger { Tally }
 import ./chart
 import ./lines { Mistake }
 import ./midi
@@ -15,6 +15,7 @@ import ./planner
 import ./report
 import ./rules
 import ./schedule { Cue }
+import ./score { Score }
 import ./shelf { Motor }
 import ./ticks { Tick }
 import ./timer
@@ -57,25 +58,29 @@ fn run_command_line() -> u8 {
 }
 
 fn run(options: Options) {
-  // What's planned is the whole score that was read, or its arrangement, on the shelf that was
-  // read.
+  // What's planned is the whole score that was read, on the shelf that was read.
   claim before planner.plan(planned, _) {
     any shelf.parse(_) returned listed { planned == listed }
   }
 
   claim before planner.plan(_, notes) {
-    (any midi.parse(_) returned music { notes == music.notes })
-      or (any notation.parse(_) returned music { notes == music.notes })
-      or any arranger.arrange(_, _, _) returned made { notes == made.score.notes }
+    if options.arrange is none {
+      (any midi.parse(_) returned music { notes == music.notes })
+        or any notation.parse(_) returned music { notes == music.notes }
+    } else {
+      any arranger.arrange(_, _, _) returned made { notes == made.score.notes }
+    }
   }
 
-  // The timer gets the same motors, and every cue of the plan.
-  claim before timer.Timer.new(played, given) {
-    any planner.plan(planned, _) returned made { played == planned and given == made.schedule.cues }
+  // So is what's arranged, by the arrangement that was read.
+  claim before arranger.arrange(given, treatments, fitted) {
+    ((any midi.parse(_) returned music { given == music })
+        or any notation.parse(_) returned music { given == music })
+      and (any arrangement.parse(_, _) returned parsed { treatments == parsed })
+      and any shelf.parse(_) returned listed { fitted == listed }
   }
 
   refuse_overwrites(options)
-  is_stdout_taken = is_stdout(options.audio) or is_stdout(options.chart)
   written = load(options.score, bytes => {
     if midi.is_midi(bytes) { midi.parse(bytes) } else { notation.parse(bytes) }
   })
@@ -89,13 +94,20 @@ fn run(options: Options) {
     none => shelf.parse(shelf.standard)
   }
 
-  var arranged: Arranged? = none
-  if options.arrange is some(file) {
-    treatments = load(file, bytes => arrangement.parse(bytes, written))
-    arranged = arranger.arrange(written, treatments, motors)
+  file = options.arrange else return play(options, motors, written, none)
+  treatments = load(file, bytes => arrangement.parse(bytes, written))
+  arranged = arranger.arrange(written, treatments, motors)
+  play(options, motors, arranged.score, arranged.tallies)
+}
+
+// There are tallies if the score has been arranged.
+fn play(options: Options, motors: [Motor], score: Score, tallies: [Tally]?) {
+  // The timer gets the same motors, and every cue of the plan.
+  claim before timer.Timer.new(played, given) {
+    any planner.plan(planned, _) returned made { played == planned and given == made.schedule.cues }
   }
 
-  score = arranged?.score else written
+  is_stdout_taken = is_stdout(options.audio) or is_stdout(options.chart)
   plan = planner.plan(motors, score.notes)
   cues = plan.schedule.cues
   trail = perform(motors, cues, score.end, options.audio)
@@ -106,8 +118,8 @@ fn run(options: Options) {
 
   var text = if options.cues { report.cue_sheet(motors, cues) + "\n" } else { "" }
   text.add(report.motor_table(motors, cues, trail) + "\n")
-  if arranged?.tallies is some(tallies) { text.add(report.part_table(score, tallies, plan) + "\n") }
-  text.add(report.summary(motors, score, plan, names_parts: arranged is not none))
+  if tallies is some(by_part) { text.add(report.part_table(score, by_part, plan) + "\n") }
+  text.add(report.summary(motors, score, plan, names_parts: tallies is not none))
   if is_stdout_taken {
     io.print_error(text.trim_end())
   } else {

@@ -34,7 +34,16 @@ pub type Plan {
     @sounding.sum(note => rules.power_of(note, tick)) == rules.power_at(@schedule.cues, tick)
   }
 
+  claim every note in @left_out { note.start <= @now }
   claim every note in @left_out { rules.has_no_motor(@schedule.motors, @schedule.cues, note) }
+
+  claim rules.cuts_are_for_higher_parts(@schedule.cues)
+
+  // The cuts that are listed are just those that were made.
+  claim every note: Note {
+    @cuts.count(cut => cut.note == note)
+      == @schedule.cues.count(cue => cue.is_cut() and cue.uncut() == note)
+  }
 
   // The passages that the chart shades are just the loud ones.
   claim every tick in 0..max_tick {
@@ -47,7 +56,7 @@ pub fn plan(motors: [Motor], notes: [Note]) -> Plan {
     if notes.all(note => note.end <= end) { result.is_over_by(end) }
   }
 
-  // Every note is either scheduled just as it was written, or listed as left out, exactly once.
+  // Every note is either scheduled or listed as left out, exactly once. Only a cut changes it.
   claim every written: Note {
     result.mentions(written) == notes.count(note => note == written)
   }
@@ -99,7 +108,9 @@ fn Plan.advance(edit self, until: Tick, remaining: [Note]) {
 
   // Only seeks are added.
   claim (old @schedule.cues).is_prefix_of(@schedule.cues)
-  claim every cue in @schedule.cues[old @schedule.cues.size..] { cue.purpose is :seek }
+  claim every cue in @schedule.cues[old @schedule.cues.size..] {
+    cue.purpose is :seek and not cue.is_cut()
+  }
 
   // No seek is still going when the next note is due.
   claim @schedule.keeps_free(old @schedule, until)
@@ -134,29 +145,62 @@ fn extend_passages(edit passages: List<Passage>, next: Passage) {
 
 fn Plan.assign(edit self, note: Note, upcoming: [Note], edit seating: Seating) {
   proved require note.start == @now
+  proved require every cue in @schedule.cues { rules.may_precede(cue, note) }
 
-  // A note is left out only if no free motor reaches it.
+  // A note is left out, or cuts another, only if no free motor reaches it.
   claim if (old @schedule.players).any(player => player.can_take(note)) {
-    @left_out == old @left_out
+    @left_out == old @left_out and @cuts == old @cuts
+  }
+
+  claim @now == old @now and @schedule.motors == old @schedule.motors
+  claim every end: Tick {
+    if (old self).is_over_by(end) and note.end <= end { @is_over_by(end) }
+  }
+
+  claim every written: Note {
+    @mentions(written) == (old self).mentions(written) + Int(note == written)
+  }
+
+  claim @schedule.cues.size <= old @schedule.cues.size + 1
+  claim every at, cue in @schedule.cues {
+    if at < old @schedule.cues.size {
+      cue.uncut() == (old @schedule.cues)[at].uncut()
+        and cue.purpose == (old @schedule.cues)[at].purpose
+    } else {
+      cue.uncut() == note
+    }
   }
 
   if lookahead.choose_motor(@schedule.players, note, upcoming, edit seating) is some(motor) {
-    @play(motor, note)
+    @schedule.play(motor, note)
+    @sounding.push(note)
   } else if cutting.choose_motor(@schedule, note) is some(motor) {
-    @cut(motor, note)
-    @play(motor, note)
+    @take_over(motor, note)
   } else {
     @left_out.push(note)
   }
 }
 
-fn Plan.play(edit self, motor: Size, note: Note) {
-  @schedule.play(motor, note)
-  @sounding.push(note)
-}
+fn Plan.take_over(edit self, motor: Size, cause: Note) {
+  proved require cause.start == @now
+  proved require @schedule.players.all(player => not player.can_take(cause))
+  proved require cutting.may_take(@schedule, motor, cause)
+  proved require every cue in @schedule.cues { rules.may_precede(cue, cause) }
 
-fn Plan.cut(edit self, motor: Size, cause: Note) {
   note = @schedule.cut(motor, @now)
   @sounding.remove(@sounding.find(note) else panic("a note that's cut was sounding"))
   @cuts.push(Cut { note, cause })
+  @schedule.play(motor, cause)
+  @sounding.push(cause)
+
+  // If the note that was cut had kept another out, so does the one that took its place.
+  spec last = @schedule.cues[@schedule.cues.size - 1]
+  prove every missed in @left_out {
+    every at, cue in old @schedule.cues {
+      if rules.holds_against(cue, missed) {
+        (@schedule.cues[at].motor == cue.motor and rules.holds_against(@schedule.cues[at], missed))
+          or (last.motor == cue.motor and rules.holds_against(last, missed))
+      }
+    }
+  }
 }

@@ -11,11 +11,26 @@ pub spec fn reaches(motor: Motor, pitch: Int) -> Bool {
   motor.range.low <= pitch <= motor.range.high
 }
 
-// Whether the motor is playing a note of the score at that tick. A seek doesn't count, since it
-// mustn't keep a note waiting.
-pub spec fn is_busy(motor: Int, cues: [Cue], tick: Int) -> Bool {
-  any cue in cues {
-    cue.motor == motor and cue.purpose is :play and cue.note.start <= tick < cue.note.end
+// Whether the motor is playing a note of the score, of no lower a part, as this one starts. A seek
+// doesn't count, since it mustn't keep a note waiting.
+pub spec fn is_held_against(motor: Int, cues: [Cue], note: Note) -> Bool {
+  any cue in cues { cue.motor == motor and holds_against(cue, note) }
+}
+
+pub spec fn holds_against(cue: Cue, note: Note) -> Bool {
+  cue.purpose is :play
+    and cue.note.start <= note.start < cue.note.end
+    and cue.note.rank <= note.rank
+}
+
+// Whether a note that chooses at that tick, after these cues, finds the motor taken. A note that's
+// cut on that very tick keeps its motor until the note that cuts it has had its turn.
+pub spec fn is_taken(motor: Int, earlier: [Cue], tick: Int) -> Bool {
+  any cue in earlier {
+    cue.motor == motor
+      and cue.purpose is :play
+      and cue.note.start <= tick
+      and (tick < cue.note.end or (tick == cue.note.end and cue.is_cut()))
   }
 }
 
@@ -24,6 +39,7 @@ pub spec fn are_kept(motors: [Motor], cues: [Cue], end: Int) -> Bool {
   is_playable(motors, cues)
     and long_notes_fit(motors, cues)
     and seeks_are_covered(cues)
+    and cuts_are_for_higher_parts(cues)
     and cues.all(cue => cue.note.end <= end)
 }
 
@@ -59,7 +75,7 @@ pub spec fn never_overlap(cues: [Cue]) -> Bool {
 // A long note goes to a motor that can finish it without reversing whenever a suitable one is free.
 pub spec fn long_notes_fit(motors: [Motor], cues: [Cue]) -> Bool {
   every at, cue in cues {
-    if cue.purpose is :play and is_long(cue.note) { fits_best(motors, cues[..at], cue) }
+    if cue.purpose is :play and is_long(cue.uncut()) { fits_best(motors, cues[..at], cue) }
   }
 }
 
@@ -68,14 +84,14 @@ pub spec fn long_notes_fit(motors: [Motor], cues: [Cue]) -> Bool {
 pub spec fn choose_in_turn(cues: [Cue]) -> Bool {
   every later in 0..cues.size {
     every earlier in 0..later {
-      if cues[later].purpose is :play { may_precede(cues[earlier], cues[later].note) }
+      if cues[later].purpose is :play { may_precede(cues[earlier], cues[later].uncut()) }
     }
   }
 }
 
 pub spec fn may_precede(cue: Cue, note: Note) -> Bool {
   if cue.purpose is :play and cue.note.start == note.start {
-    cue.note.rank < note.rank or (cue.note.rank == note.rank and cue.note.end >= note.end)
+    cue.note.rank < note.rank or (cue.note.rank == note.rank and cue.uncut().end >= note.end)
   }
 }
 
@@ -84,7 +100,7 @@ pub spec fn is_long(note: Note) -> Bool { 2 * (note.end - note.start) >= ticks_p
 // Whether the cue plays its note as cleanly as any free motor could have, after the earlier cues.
 pub spec fn fits_best(motors: [Motor], earlier: [Cue], cue: Cue) -> Bool {
   cue.motor < motors.size and every rival, motor in motors {
-    if reaches(motor, cue.note.pitch) and not is_busy(rival, earlier, cue.note.start) {
+    if reaches(motor, cue.note.pitch) and not is_taken(rival, earlier, cue.note.start) {
       is_as_clean(
         head_after(motors[cue.motor].travel, cue.motor, earlier),
         cue,
@@ -96,7 +112,7 @@ pub spec fn fits_best(motors: [Motor], earlier: [Cue], cue: Cue) -> Bool {
 
 // If the rival has room ahead, no step reverses. If it has room behind, only the first one may.
 pub spec fn is_as_clean(head: Head, cue: Cue, rival: Head) -> Bool {
-  steps = cue.note.steps()
+  steps = cue.uncut().steps()
   ahead = if rival.heading is :outward { rival.travel - rival.position } else { rival.position }
   every number in 0..steps {
     if reverses(head, cue, u32(number)) {
@@ -129,9 +145,25 @@ pub spec fn power_of(note: Note, tick: Int) -> Int {
   if note.start <= tick < note.end { note.loudness * note.loudness } else { 0 }
 }
 
-// A note is left out only if every motor that reaches it is playing another.
+// A note is left out only if every motor that reaches it is playing another, of no lower a part.
 pub spec fn has_no_motor(motors: [Motor], cues: [Cue], note: Note) -> Bool {
   every at, motor in motors {
-    if reaches(motor, note.pitch) { is_busy(at, cues, note.start) }
+    if reaches(motor, note.pitch) { is_held_against(at, cues, note) }
   }
+}
+
+// A note is cut only for a higher part's, which begins on its motor as it ends.
+pub spec fn cuts_are_for_higher_parts(cues: [Cue]) -> Bool {
+  every cut in cues {
+    if cut.is_cut() {
+      any cause in cues { displaces(cause, cut) }
+    }
+  }
+}
+
+pub spec fn displaces(cause: Cue, cut: Cue) -> Bool {
+  cause.purpose is :play
+    and cause.motor == cut.motor
+    and cause.note.start == cut.note.end
+    and cause.note.rank < cut.note.rank
 }

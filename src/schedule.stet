@@ -53,6 +53,18 @@ pub type Schedule {
     player.free_at == 0 or any cue in @cues { cue.motor == at and cue.note.end == player.free_at }
   }
 
+  claim @latest.size == @motors.size
+  claim every motor, slot in @latest {
+    match slot {
+      none => @players[motor].free_at == 0
+      some(latest) => latest.at < @cues.size
+        and @cues[latest.at].motor == motor
+        and @cues[latest.at].note.end == @players[motor].free_at
+        and latest.head == head_after(@motors[motor].travel, motor, @cues[..latest.at])
+        and every later in latest.at + 1..@cues.size { @cues[later].motor != motor }
+    }
+  }
+
   claim rules.is_playable(@motors, @cues)
   claim rules.long_notes_fit(@motors, @cues)
   claim rules.seeks_are_covered(@cues)
@@ -105,7 +117,7 @@ pub fn Schedule.play(edit self, motor: Size, note: Note) {
 }
 
 pub fn Schedule.seek(edit self, cue: Cue) {
-  proved require cue.purpose is :seek and @has_started_by(cue.note.start)
+  proved require cue.purpose is :seek and not cue.is_cut() and @has_started_by(cue.note.start)
   proved require cue.motor < @players.size and @players[cue.motor].can_take(cue.note)
   proved require rules.is_loud_during(@cues, cue.note.start, cue.note.end)
 
@@ -115,7 +127,7 @@ pub fn Schedule.seek(edit self, cue: Cue) {
 fn Schedule.add(edit self, cue: Cue) {
   proved require @has_started_by(cue.note.start)
   proved require cue.motor < @players.size and @players[cue.motor].can_take(cue.note)
-  proved require if cue.purpose is :play and rules.is_long(cue.note) {
+  proved require if cue.purpose is :play and rules.is_long(cue.uncut()) {
     rules.fits_best(@motors, @cues, cue)
   }
 
@@ -145,15 +157,36 @@ pub fn Schedule.player_if_cut(self, motor: Size, tick: Tick) -> Player {
 
 // Ends the motor's note at that tick, and returns it as it was.
 pub fn Schedule.cut(edit self, motor: Size, tick: Tick) -> Note {
+  proved require motor < @players.size and @has_started_by(tick) and @has_settled_by(tick)
+  proved require @note_on(motor, tick) is some(note) and note.start < tick
+  claim @motors == old @motors
+  claim @players == (old @players).with_item_at(motor, (old self).player_if_cut(motor, tick))
+  claim (old @latest)[motor] is some(latest)
+    and @cues == (old @cues).with_item_at(latest.at, (old @cues)[latest.at].cut_at(tick))
+    and result == (old @cues)[latest.at].note
+
   latest = @latest[motor] else panic("the motor is playing")
   cue = @cues[latest.at]
+  spec changed = @cues.with_item_at(latest.at, cue.cut_at(tick))
+  prove every other, it in @motors {
+    every count in 0..=@cues.size {
+      if other != motor or count <= latest.at {
+        head_after(it.travel, other, changed[..count])
+          == head_after(it.travel, other, @cues[..count])
+      }
+    }
+  } by {
+    forecast.others_are_unmoved(it.travel, other, @cues, changed, count)
+  }
+
+  proof forecast.head_rests(@motors[motor].travel, changed, latest.at, changed.size)
   @players[motor] = @player_if_cut(motor, tick)
   @cues[latest.at] = cue.cut_at(tick)
   cue.note
 }
 
 pub spec fn Schedule.times_played(self, note: Note) -> Int {
-  @cues.count(cue => cue.purpose is :play and cue.note == note)
+  @cues.count(cue => cue.purpose is :play and cue.uncut() == note)
 }
 
 // Whether every motor that was going to be free at that tick still is.

@@ -23,7 +23,7 @@ pub fn reposition(edit schedule: Schedule, cover: Cover, upcoming: [Note]) {
   claim schedule.keeps_free(old schedule, cover.end)
   claim (old schedule.cues).is_prefix_of(schedule.cues)
   claim every cue in schedule.cues[old schedule.cues.size..] {
-    cue.purpose is :seek and cue.note.end <= cover.end
+    cue.purpose is :seek and not cue.is_cut() and cue.note.end <= cover.end
   }
 
   claim every tick: Tick {
@@ -44,6 +44,7 @@ fn propose(motor: Size, player: Player, cover: Cover, upcoming: [Note]) -> Cue? 
   claim if result is some(cue) {
     cue.motor == motor
       and cue.purpose is :seek
+      and not cue.is_cut()
       and player.can_take(cue.note)
       and cue.note.start == cover.start
       and cue.note.end <= cover.end
