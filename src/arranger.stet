@@ -1,6 +1,7 @@
 // Carries out an arrangement, and keeps count of what it does to each part.
 import ./arrangement { Treatment }
 import ./pitch { Pitch }
+import ./rules
 import ./score { Note, Score, count_by_part }
 import ./shelf { Motor }
 
@@ -13,6 +14,30 @@ pub data Arranged {
 
 // There has to be a treatment for each part.
 pub fn arrange(score: Score, treatments: [Treatment], motors: [Motor]) -> Arranged {
+  claim result.score.end == score.end and result.tallies.size == treatments.size
+
+  // Every written note is passed on, or counted as dropped. Only mute and mono drop any.
+  claim every part, tally in result.tallies {
+    tally.written == score.notes.count(note => note.part == part)
+      and tally.written == tally.dropped + result.score.notes.count(note => note.part == part)
+  }
+
+  claim every part, treatment in treatments {
+    tally = result.tallies[part]
+    if treatment.mute {
+      tally.dropped == tally.written
+    } else {
+      treatment.mono or tally.dropped == 0
+    }
+  }
+
+  // No note is made up or moved in time, and each has its part's rank.
+  claim every note in result.score.notes {
+    note.part < treatments.size
+      and note.rank == treatments[note.part].rank
+      and any written in score.notes { comes_from(note, written, treatments[note.part]) }
+  }
+
   shifted = score.notes.filter(note => not treatments[note.part].mute).map(note => Note {
     ..note,
     pitch: note.pitch + treatments[note.part].shift,
@@ -23,10 +48,29 @@ pub fn arrange(score: Score, treatments: [Treatment], motors: [Motor]) -> Arrang
   thinned = shifted.filter(note => not treatments[note.part].mono)
     + one_at_a_time(shifted.filter(note => treatments[note.part].mono))
 
+  prove every note in thinned {
+    note.part < treatments.size
+      and not treatments[note.part].mute
+      and note.rank == treatments[note.part].rank
+      and any original in score.notes { comes_from(note, original, treatments[note.part]) }
+  }
+
   folds = List.filled_by(128, pitch => fold(pitch, motors))
   notes = thinned.map(note => {
     if treatments[note.part].fold { Note { ..note, pitch: folds[note.pitch] } } else { note }
   })
+
+  prove every at, note in notes {
+    every original in score.notes {
+      if comes_from(thinned[at], original, treatments[note.part]) {
+        comes_from(note, original, treatments[note.part])
+      }
+    }
+  }
+
+  prove every part, treatment in treatments {
+    if treatment.mute { notes.count(note => note.part == part) == 0 }
+  }
 
   moved = thinned.filter(note => treatments[note.part].fold and folds[note.pitch] != note.pitch)
   folded = count_by_part(moved, treatments.size)
@@ -42,11 +86,67 @@ pub fn arrange(score: Score, treatments: [Treatment], motors: [Motor]) -> Arrang
   Arranged { score: Score { ..score, notes }, tallies }
 }
 
+spec fn comes_from(note: Note, written: Note, treatment: Treatment) -> Bool {
+  moved_by = note.pitch - written.pitch - treatment.shift
+  note.part == written.part
+    and note.start == written.start
+    and note.loudness == written.loudness
+    and (note.end == written.end or (treatment.mono and note.end < written.end))
+    and (moved_by == 0 or (treatment.fold and moved_by % 12 == 0))
+}
+
+// Whether the note is the written one, or the beginning of it.
+spec fn is_start_of(note: Note, written: Note) -> Bool {
+  written.start < note.end <= written.end and note == Note { ..written, end: note.end }
+}
+
 // Makes each part a single line of notes.
 fn one_at_a_time(notes: [Note]) -> List<Note> {
+  claim every note in result {
+    any written in notes { is_start_of(note, written) }
+  }
+
+  // No part overlaps itself.
+  claim every later in 0..result.size {
+    every earlier in 0..later {
+      if result[earlier].part == result[later].part { result[earlier].end <= result[later].start }
+    }
+  }
+
+  // A note is dropped only for one of its part that starts with it, and is no lower.
+  claim every written in notes {
+    any note in result {
+      note.part == written.part and note.start == written.start and note.pitch >= written.pitch
+    }
+  }
+
   queue = notes.sorted_by(note => (note.part, note.start, -note.pitch, -note.end, -note.loudness))
   var kept = List<Note>()
-  for note in queue {
+  for at, note in queue {
+    invariant at == 0 or kept.size > 0
+    invariant every done in kept {
+      any written in queue[..at] { is_start_of(done, written) }
+    }
+
+    invariant every done in kept {
+      every waiting in queue[at..] {
+        (done.part, done.start, -done.pitch) <= (waiting.part, waiting.start, -waiting.pitch)
+      }
+    }
+
+    invariant every later in 0..kept.size {
+      every earlier in 0..later {
+        kept[earlier].part < kept[later].part
+          or (kept[earlier].part == kept[later].part and kept[earlier].end <= kept[later].start)
+      }
+    }
+
+    invariant every written in queue[..at] {
+      any done in kept {
+        done.part == written.part and done.start == written.start and done.pitch >= written.pitch
+      }
+    }
+
     if edit kept.last() is some(last) and last.part == note.part {
       if last.start == note.start { continue }
       last.end = min(last.end, note.start)
@@ -58,10 +158,28 @@ fn one_at_a_time(notes: [Note]) -> List<Note> {
   kept
 }
 
+spec fn is_reached(motors: [Motor], pitch: Int) -> Bool {
+  any motor in motors { rules.reaches(motor, pitch) }
+}
+
 // The nearest octave of the pitch that a motor reaches, if there is one.
 fn fold(pitch: Pitch, motors: [Motor]) -> Pitch {
-  for distance in 0..128 by 12 {
-    for moved in [pitch - distance, pitch + distance] {
+  claim (result - pitch) % 12 == 0 and (result == pitch or is_reached(motors, result))
+  claim every other: Pitch {
+    if (other - pitch) % 12 == 0 and is_reached(motors, other) {
+      is_reached(motors, result)
+        and ((result - pitch).abs(), result) <= ((other - pitch).abs(), other)
+    }
+  }
+
+  for octaves in 0..11 {
+    invariant every other: Pitch {
+      if (other - pitch) % 12 == 0 and (other - pitch).abs() < 12 * octaves {
+        not is_reached(motors, other)
+      }
+    }
+
+    for moved in [pitch - 12 * octaves, pitch + 12 * octaves] {
       if Pitch.of(moved) is some(octave) and motors.any(motor => motor.range.has(octave)) {
         return octave
       }

@@ -16,8 +16,30 @@ pub fn choose_motor(schedule: Schedule, note: Note) -> Size? {
     some(motor) => may_take(schedule, motor, note)
   }
 
+  // No lower part was there to be cut.
+  claim if result is some(motor) and schedule.note_on(motor, note.start) is some(cut) {
+    every other in 0..schedule.players.size {
+      if may_take(schedule, other, note) and schedule.note_on(other, note.start) is some(spared) {
+        spared.rank <= cut.rank
+      }
+    }
+  }
+
   var best: (Size, Cost)? = none
   for motor in 0..schedule.players.size {
+    invariant match best {
+      none => every other in 0..motor { not may_take(schedule, other, note) }
+      some((chosen, least)) => may_take(schedule, chosen, note)
+        and schedule.note_on(chosen, note.start) is some(cut)
+        and least.0 == -cut.rank
+        and every other in 0..motor {
+          if may_take(schedule, other, note)
+              and schedule.note_on(other, note.start) is some(spared) {
+            spared.rank <= cut.rank
+          }
+        }
+    }
+
     cost = cost_of_taking(schedule, motor, note) else continue
     if best is some((_, least)) and least <= cost { continue }
     best = (motor, cost)

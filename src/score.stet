@@ -50,6 +50,9 @@ pub data Score {
 } where every note in notes { note.end <= end }
 
 pub fn count_by_part(notes: [Note], part_count: Size) -> List<Size> {
+  claim result.size == part_count
+  claim every part, count in result { count == notes.count(note => note.part == part) }
+
   var counts = List.filled(part_count, Size(0))
   for note in notes { counts[note.part] += 1 }
   counts
