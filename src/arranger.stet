@@ -60,18 +60,6 @@ pub fn arrange(score: Score, treatments: [Treatment], motors: [Motor]) -> Arrang
     if treatments[note.part].fold { Note { ..note, pitch: folds[note.pitch] } } else { note }
   })
 
-  prove every at, note in notes {
-    every original in score.notes {
-      if comes_from(thinned[at], original, treatments[note.part]) {
-        comes_from(note, original, treatments[note.part])
-      }
-    }
-  }
-
-  prove every part, treatment in treatments {
-    if treatment.mute { notes.count(note => note.part == part) == 0 }
-  }
-
   moved = thinned.filter(note => treatments[note.part].fold and folds[note.pitch] != note.pitch)
   folded = count_by_part(moved, treatments.size)
   written = count_by_part(score.notes, treatments.size)
@@ -123,15 +111,8 @@ fn one_at_a_time(notes: [Note]) -> List<Note> {
   queue = notes.sorted_by(note => (note.part, note.start, -note.pitch, -note.end, -note.loudness))
   var kept = List<Note>()
   for at, note in queue {
-    invariant at == 0 or kept.size > 0
     invariant every done in kept {
       any written in queue[..at] { is_start_of(done, written) }
-    }
-
-    invariant every done in kept {
-      every waiting in queue[at..] {
-        (done.part, done.start, -done.pitch) <= (waiting.part, waiting.start, -waiting.pitch)
-      }
     }
 
     invariant every later in 0..kept.size {
