@@ -26,8 +26,8 @@
 - A head begins a seek even if it may not finish it. That can use up the room that a long note had, which then turns as it begins.
 - A line of a score, a shelf or an arrangement ends with LF or CR LF. A CR alone doesn't end a line, or a comment.
 - A length in a text score has to be a multiple of 1/20160 of a beat, which allows halves down to 1/64, and thirds, fifths, sevenths and ninths. A tempo is a whole number.
-- A MIDI file has to be of format 0 or 1, and timed in beats. Only its notes and tempos are used. Drums (channel 10) and notes of no length are counted in the report, and not played. A note that's never released lasts to the end of the score.
-- If a MIDI key is down twice, a release ends the older press. A release in another track is ignored.
+- A MIDI file has to be of format 0 or 1, and timed in beats. Only its notes, tempos and tracks' names are used. Drums (channel 10) and notes of no length are counted in the report, and not played. A note that's never released lasts to the end of the score.
+- If a MIDI key is down twice, a release ends the older press, even in a real unison. A release in another track is ignored.
 - A MIDI track's name is the first that it gives that isn't blank, without any padding. Whatever can't be printed in it is shown as �.
 - A part that has only rests, drums or notes of no length is unknown to an arrangement.
 - A shift can't be out of range for a muted part, but can for a note that `mono` would go on to drop.

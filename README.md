@@ -26,9 +26,11 @@ That prints:
 | `--audio FILE` | Writes 48 kHz stereo. With `-` it goes to standard output, and the report to standard error. |
 | `--chart FILE` | Draws each head's notes, seeks and clicks, with the loud passages shaded. It takes `-` too. |
 | `--shelf FILE` | Uses your motors in place of the ten in [src/standard.shelf](src/standard.shelf). |
+| `--arrange FILE` | Ranks the parts and changes them to fit the shelf, as [below](#arrangements). |
 | `--cues` | Lists what each motor does, and when. |
+| `--parts` | Lists the score's parts, and plays nothing. It takes no other option. |
 
-It exits with 1 for a mistake in a score or a shelf, and with 2 for a bad command line or a file that can't be read or written. A note that no motor can take is listed in the report, and isn't an error.
+It exits with 1 for a mistake in a score, a shelf or an arrangement, and with 2 for a bad command line or a file that can't be read or written. A note that no motor can take is listed in the report, and isn't an error.
 
 ## Scores
 A score is a MIDI file, or text like this. It may last up to six hours, which nearly fills a WAV file.
@@ -43,6 +45,8 @@ A score is a MIDI file, or text like this. It may last up to six hours, which ne
 - `:1/2` is a length in beats. The dynamics are `pp p mp mf f ff`. A part keeps both until it changes them, and starts with one beat and `mf`.
 - `tempo` gives the beats in a minute, which start at 120. It begins a new section, where all the parts start together once the longest has finished.
 
+If a MIDI note's release is missing, the next release of that key in its track and channel ends it instead. So every later note of that key is drawn out to the following one's release, and the last sounds to the end of the score. Arranging the part with `mono` ends each of them where the part's next note begins.
+
 ## Shelves
 A shelf has a line for each motor. The kind is `floppy`, `disc`, `printer` or `scanner`, and sets its tone. The travel is in steps, and the click is a loudness from 0 to 100.
 
@@ -53,33 +57,86 @@ To see how two drives cope:
 
     tmp/orchestra scores/mountain-king.score --shelf scores/two-floppies.shelf --cues
 
+## Arrangements
+Those two drives play only 98 of the song's 236 notes, and lose 73 of the tune's 107. An arrangement says what matters, without editing the song. Start from the list of its parts, which is itself an arrangement:
+
+    $ tmp/orchestra scores/mountain-king.score --parts
+    horn # 44 notes, B2 to B4
+    tune # 107 notes, B2 to C#6
+    bass # 85 notes, F#1 to B2
+
+A MIDI file has a part for each track and channel with pitched notes, listed as in `t2c1 # 720 notes, C4 to E5, Melody`. Put the lines in order of importance, and add words to them, as in [scores/mountain-king.arrangement](scores/mountain-king.arrangement):
+
+    tune fold
+    bass mono +12
+    horn mono
+
+Now the whole tune is played:
+
+    $ tmp/orchestra scores/mountain-king.score --shelf scores/two-floppies.shelf \
+        --arrange scores/mountain-king.arrangement
+    motor  notes  seeks  clicks  head position
+    left     102      0     110  ▃▄▇▆▇▃▄▇▂▆▅▅▇▅▅▆▅▅▆▁▅▄▁▃▇▆▃▂▄▇▅▇▅▃▄▆▇▇▄▁▇▁▇▄
+    right     88      0     120  ▁▆▄▁▅▆▃▁▆▇▇▆▅▄▆▄▆▄▃▁▄▂▄▂▇▄▅▇▇▂▄▄▄▅█▂▇▂▅▆▅▆▁▇
+
+    part  notes  dropped  folded  cut  left out
+    tune    107        0      28    0         0
+    bass     85        4       0    0         0
+    horn     44       24       0    0        18
+
+    Left out F#4 of horn at 0:09.31: every motor that reaches it is busy.
+    …
+    Played 190 of 208 notes in 0:34.07.
+
+The words may be written in any order, and apply in this one. The score keeps its length.
+
+| Word | What it does |
+|-|-|
+| `mute` | Drops the part's notes. |
+| `+N` or `-N` | Shifts it by N semitones. No note may leave C-1 to G9. |
+| `mono` | Of its notes that start together, keeps the highest, then the longest, then the loudest. A note that's still sounding when the part's next begins ends there. |
+| `fold` | Moves a note that no motor reaches by the fewest octaves to a pitch that one does, downward on a tie. If there's none, it stays. |
+
+The first line's part ranks highest, and parts that aren't named share the lowest rank. Of notes that start together, higher parts choose their motors first. When no free motor reaches a note, it takes one from a lower part, whose note is cut there for good. It picks the lowest part; then, if it's long, the motor whose head fits it best; then the note that would end soonest; and then the first on the shelf.
+
+The report has a line for each cut, such as `Cut C3 of pad at 0:01.00, for tune.` Its last line counts the arranged notes, and cut ones as played.
+
 ## How it works
-1. **Assigning** (planner, seating, lookahead and schedule, in src/). A long note, of half a second or more, may only go to the free motors that fit it best. A note in a chord leaves alone those that the rest of the chord needs, if it has a choice. Among the motors allowed, the planner rehearses the next eight notes, up to two seconds ahead, and takes the one that leads to the fewest lost notes and then the fewest reversals.
+Any arrangement is carried out first (arrangement and arranger, in src/), and its notes are then the score.
+
+1. **Assigning** (planner, seating, lookahead, cutting and schedule). A long note, of half a second or more, may only go to the free motors that fit it best. A note in a chord leaves alone those that the rest of the chord needs, if it has a choice. Among the motors allowed, the planner rehearses the next eight notes, up to two seconds ahead, and takes the one that leads to the fewest lost notes and then the fewest reversals.
 2. **Repositioning** (seeking). While the music is as loud as a fortissimo note, an idle head that's short of room runs to the nearer end of its track, and gets its click over with. On the way it quietly doubles a note of the chord.
 3. **Stepping** (timer, phase and head). One loop drives every motor from a 32-bit phase accumulator, at 48,000 ticks a second. Each carry is a step, and the loop leaps over the ticks that have none.
 4. **Sounding** (timbre and mixer). Each step adds a small knock to the mix, and each reversal a click.
 
-On one core, six hours of six-part music (296,000 notes) took about 10 seconds and 50 MB.
+On one core, six hours of six-part music (389,000 notes) took about 6 seconds and 70 MB.
 
 ## What's proved
 These hold for any motors and notes, from the point where they've been read to the steps that the timer hands out. [src/rules.stet](src/rules.stet) states the rules, and [src/forecast.stet](src/forecast.stet) the steps that a list of cues calls for.
 
+**The arrangement**
+- In each part, the notes that go on to the plan and those counted as dropped add up to those written. A muted part loses them all, and one that's neither muted nor `mono` loses none.
+- Each note that goes on has its part's rank, and the start and loudness of one of that part's written notes. Its pitch differs only by the shift and, with `fold`, by whole octaves. Only `mono` changes its end, and only to an earlier one.
+- The step that does `mono` keeps a highest note of each chord, and leaves no part overlapping itself. The step that does `fold` finds the nearest octave that's reached, downward on a tie. That they're used on every part that asks, the rest of `mono`'s rule, and the count of folded notes are only tested.
+
 **The plan**
-- No motor is given two things to do at once, or a pitch outside the range that the shelf gave it.
-- A note of half a second or more is played without a reversal, if any free motor that reaches it has the room ahead. Failing that, it reverses only as it begins, if any has the room behind. Notes that start together choose in turn, and a motor that one has taken isn't free for the rest. Of those that are played, the longest chooses first. That a shorter one never crowds a longer one out, and that they spare the motors that the rest need, are only tested.
-- Every note is either scheduled as written or listed as left out, exactly once. It's left out only if every motor that reaches it is playing another note of the score. A seek never makes a motor busy, for this rule or the one above.
+- Even when a note is cut, no motor is given two things to do at once, or a pitch outside the range that the shelf gave it.
+- A note of half a second or more is played without a reversal, if any free motor that reaches it has the room ahead. Failing that, it reverses only as it begins, if any has the room behind. A note that's cut is judged by its uncut length. Notes that start together choose in turn, and a motor that one has taken isn't free for the rest. Of those that are played, the highest part's choose first, and the longest of a rank. That a shorter one never crowds out a longer one of its rank, and that they spare the motors that the rest need, are only tested.
+- Every note is either scheduled in full, scheduled and listed as cut, or listed as left out, exactly once. It's left out only if every motor that reaches it is playing another note of the score, of no lower a part. A seek never makes a motor busy, for this rule or the one above.
+- A note is cut only for a higher part's, which no free motor reaches, and which begins on its motor on that tick. The step that picks the motor picks one with the lowest part. How it picks among those, and which part the report blames, are only tested.
 - On every tick of a seek, the notes that are really scheduled have the power of a fortissimo note. The passages that are passed to the chart for shading are just those loud ticks.
 
 **The performance**
-- The plan is made for the score and the shelf that were read. The timer is given the same motors and all of the plan's cues, in order, and runs until every cue is over.
+- The plan is made for the shelf that was read, and for the score that was read, as any arrangement leaves it. The timer is given the same motors and all of the plan's cues, in order, and runs until every cue is over.
 - It takes exactly the steps that were forecast: each once, in order of time, on its own tick, and with the position and the reversal that the plan went by. So the rules above hold of the real steps. Taking a step never panics or hangs.
 - A note's steps begin on its first tick, and keep to its pitch's rate up to its end with no drift. That each rate is the right one for its pitch is only tested.
 - Each step moves one head by exactly one, and no head is ever beyond the travel that the shelf gave its motor.
 - A step is a reversal exactly when the head moves the other way from its last step. Given a reversal, the mixer adds one click for that motor and tick, and the report's count goes up by one. Given any other step, neither happens. That every step gets from the timer to them, and how a click sounds, are only tested.
 
 ## What's only tested
-- **Reading.** Examples cover the text and MIDI readers, and generated shelves are read back. Of the readers, it's only proved that a motor's travel is the number on its line.
-- **Choosing.** A chord's motors are compared with every other way to share them out. That a note is always left one of them is checked on every call. Examples cover the lookahead's choices, and when and where a head seeks, and generated passages check that it seeks in time for a long note. A planner that never moved an idle head would pass the proofs.
+- **Reading.** Examples cover the text, MIDI and arrangement readers. Generated shelves are read back, and so is the list of parts for generated names. Of the readers, it's only proved that a motor's travel is the number on its line.
+- **Arranging.** Generated arrangements are compared with a plain model, note by note.
+- **Choosing.** Each cut in a generated performance is compared with the one that the rule calls for, from where the heads really were. That a cut note counted as sounding is checked on every call. A chord's motors are compared with every other way to share them out. That a note is always left one of them is checked on every call. Examples cover the lookahead's choices, and when and where a head seeks, and generated passages check that it seeks in time for a long note. A planner that never moved an idle head would pass the proofs.
 - **Timing.** The timer is compared with a plain loop that visits every tick, which also covers the fractions of a tick. Every pitch is checked against equal temperament.
 - **Sound.** A recording is compared with a plain mix of its steps, and its clicks are matched with the heads' changes of direction. The built program's audio is measured for pitch and loudness.
 - **Charts and the report.** Each column of the chart's data is compared with the steps that were taken in it. Examples cover the drawing and the report's text.

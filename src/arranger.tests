@@ -1,5 +1,7 @@
 import random
+import ./notation
 import ./pitch { Range }
+import ./planner
 import ./samples { Concert, concert_end, concert_parts, motor_of, note_at }
 import ./score { Part }
 
@@ -91,4 +93,16 @@ test "an empty arrangement leaves the score as it was, in the same order" (conce
   music = Score { notes: concert.notes(), parts, end: concert_end }
   expect arrange(music, List.filled(concert_parts, Treatment { rank: 0 }), concert.motors()).score
     == music
+}
+
+const demo: [u8] = embed "../scores/mountain-king.score"
+const demo_shelf: [u8] = embed "../scores/two-floppies.shelf"
+const demo_arrangement: [u8] = embed "../scores/mountain-king.arrangement"
+
+test "the demo's arrangement saves its tune and its bass on two floppies" {
+  (music, motors) = (notation.parse(demo), shelf.parse(demo_shelf))
+  notes = arrange(music, arrangement.parse(demo_arrangement, music), motors).score.notes
+  plan = planner.plan(motors, notes)
+  expect notes.size == 208 and plan.cuts == []
+  expect plan.left_out.map(note => music.parts[note.part].name) == List.filled(18, "horn")
 }

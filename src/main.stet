@@ -72,7 +72,7 @@ fn run(options: Options) {
     }
   }
 
-  // So is what's arranged, by the arrangement that was read.
+  // An arrangement is given just what was read.
   claim before arranger.arrange(given, treatments, fitted) {
     ((any midi.parse(_) returned music { given == music })
         or any notation.parse(_) returned music { given == music })
