@@ -1,5 +1,5 @@
 import ./planner { Cut }
-import ./samples { motor_of, note_at }
+import ./samples { motor_of, naming, note_at }
 
 fn ranked(rank: Size, note: Note) -> Note { Note { ..note, rank } }
 
@@ -38,6 +38,13 @@ test "then the note that would end soonest is cut, and then the first on the she
 
 test "a free motor is taken before a lower part's, however badly it fits" {
   expect taken([900, 10], [ranked(1, note_at(0, 2000))], long_note) == 1
+}
+
+test "a name plays no part in what's cut" {
+  held = ranked(1, note_at(0, 2000))
+  expect taken([900, 900], [held, held], naming(1, short_note)) == 0
+  expect taken([900, 900], [naming(0, held), held], short_note) == 0
+  expect taken([900, 900], [held], naming(0, short_note)) == 1
 }
 
 test "a cut note keeps the direction that its whole length called for, and doesn't come back" {

@@ -24,7 +24,14 @@ pub fn choose_motor(
   claim (result is none) == players.all(player => not player.can_take(note))
   claim if result is some(motor) { may_play(players, motor, note) }
 
-  ranked = allowed_motors(players, note).sorted_by(motor => preference(players[motor], note))
+  // A name can't send a long note to a motor that fits it worse than another.
+  allowed = allowed_motors(players, note)
+  if note.named_motor is some(named) and allowed.has(named) {
+    seating.insist(named)
+    return named
+  }
+
+  ranked = allowed.sorted_by(motor => preference(players[motor], note))
 
   // The upcoming notes can't want more than one motor each, so one more leaves a real choice.
   shortlist = seating.offer(ranked, upcoming.size + 1)

@@ -3,7 +3,7 @@
 import random
 import ./notation
 import ./planner { Cut }
-import ./samples { Concert, concert_end, motor_of, note_at, steps_of }
+import ./samples { Concert, concert_end, concert_parts, motor_of, naming, note_at, steps_of }
 import ./score { Note }
 import ./shelf
 import ./timer { Step }
@@ -38,6 +38,7 @@ fn audit(motors: [Motor], notes: [Note]) {
 
   expect plan.cuts == cuts_made(witnesses, cues)
   expect plan.cuts.size == cues.count(cue => cue.is_cut())
+  check_names(witnesses, cues)
   for cue in cues {
     match cue.purpose {
       :play => check_choice(witnesses, cue)
@@ -91,6 +92,28 @@ fn Witness.room_at(self, tick: Int) -> Int {
   if is_outward { @motor.travel - position } else { position }
 }
 
+// 0 if the note had room ahead or is short, 1 if it had room behind, and otherwise 2.
+fn Witness.fit_for(self, note: Note) -> Int {
+  ahead = @room_at(note.start)
+  needed = if note.end - note.start < 24_000 { 0 } else { note.steps() }
+  if needed <= ahead { 0 } else if needed <= @motor.travel - ahead { 1 } else { 2 }
+}
+
+// A note passes over a named motor that's free and in range only for one that fits it better.
+fn check_names(witnesses: [Witness], cues: [Cue]) {
+  var free_at = List.filled(witnesses.size, 0)
+  for cue in cues.filter(cue => cue.purpose is :play) {
+    note = cue.uncut()
+    if note.named_motor is some(named) and cue.motor != named and free_at[named] <= note.start {
+      range = witnesses[named].motor.range
+      expect not (range.low <= note.pitch <= range.high)
+        or witnesses[cue.motor].fit_for(note) < witnesses[named].fit_for(note)
+    }
+
+    free_at[cue.motor] = note.end
+  }
+}
+
 // Finds the notes that took a motor from another, and checks that each took the right one.
 fn cuts_made(witnesses: [Witness], cues: [Cue]) -> List<Cut> {
   var latest: List<Cue?> = List.filled(witnesses.size, none), cuts = List<Cut>()
@@ -113,10 +136,7 @@ fn motor_to_take(witnesses: [Witness], latest: [Cue?], note: Note) -> Int? {
     if not (witness.motor.range.low <= note.pitch <= witness.motor.range.high) { continue }
     held = (try latest[at]).uncut()
     if held.end <= note.start { return none }
-    ahead = witness.room_at(note.start)
-    needed = if note.end - note.start < 24_000 { 0 } else { note.steps() }
-    fit = if needed <= ahead { 0 } else if needed <= witness.motor.travel - ahead { 1 } else { 2 }
-    choices.push((-held.rank, fit, held.end, at))
+    choices.push((-held.rank, witness.fit_for(note), held.end, at))
   }
 
   (try choices.min()).3
@@ -151,6 +171,15 @@ test "so do they with ranks, on few enough motors that notes are cut" (concert: 
   audit(concert.motors().first_items(each(1, 3, 100)), concert.ranked_notes())
 }
 
+test "so do they when parts name motors" (concert: Concert, seed: u32) {
+  var rng = random.new(seed)
+  motors = concert.motors().first_items(each(2, 4, 100))
+  names = List.filled_by(concert_parts, _ => rng.below(motors.size + 1))
+  audit(motors, concert.ranked_notes().map(note => {
+    if names[note.part] < motors.size { naming(names[note.part], note) } else { note }
+  }))
+}
+
 test "ragged ones on the standard shelf do too" (seed: u32) {
   var rng = random.new(seed)
   notes = List.filled_by(120, _ => {
@@ -161,6 +190,7 @@ test "ragged ones on the standard shelf do too" (seed: u32) {
 
   audit(shelf.parse(shelf.standard), notes)
   audit(shelf.parse(shelf.standard), notes.map(note => Note { ..note, rank: rng.below(4) }))
+  audit(shelf.parse(shelf.standard), notes.map(note => naming(rng.below(10), note)))
 }
 
 test "so do the extremes of pitch, length and travel, at the very end of the longest score" (

@@ -1,7 +1,7 @@
 import random
 import ./notation
 import ./pitch { Range }
-import ./samples { motor_of, note_at, steps_of }
+import ./samples { motor_of, naming, note_at, steps_of }
 import ./shelf
 import ./timer { Step }
 
@@ -37,6 +37,21 @@ test "a chord's notes don't take the motors that the rest of it needs" {
   }
 }
 
+test "a note takes its named motor from the rest of its chord, who share out the others" {
+  motors = [motor_of(900), motor_of(100, high: 50), motor_of(200, high: 50)]
+  chord = [naming(0, note_at(0, 400)), note_at(0, 300, pitch: 60), note_at(0, 200), note_at(0, 100)]
+  planned = plan(motors, chord)
+  expect planned.schedule.cues.map(cue => (cue.note, Int(cue.motor)))
+    == [(chord[0], 0), (chord[2], 1), (chord[3], 2)]
+  expect planned.left_out == [chord[1]]
+}
+
+test "a motor isn't kept for a later note that names it" {
+  notes = [note_at(0, 400), naming(0, note_at(each(0, 100), 300))]
+  expect plan([motor_of(100), motor_of(900)], notes).schedule.cues.map(cue => Int(cue.motor))
+    == [0, 1]
+}
+
 // What becomes of a note, from best to worst. Only a long note minds a reversal.
 type Fate = clean | turned | broken | lost
 
@@ -64,16 +79,24 @@ fn best_fates(fates: [List<Fate>], taken: [Int]) -> List<Int> {
   best
 }
 
-test "no note of a chord could fare better, except at the cost of an earlier one" (seed: u32) {
+// A chord in its order of choosing, each note's fate on each motor, and the motor that it was
+// given.
+data Trial { chord: List<Note>, fates: List<List<Fate>>, given: List<Size?> }
+
+fn random_trial(seed: u32, has_names: Bool) -> Trial {
   var rng = random.new(seed)
   motors = List.filled_by(2 + rng.below(5), _ => Motor {
     ..motor_of(40 + rng.below(200)),
     range: Range { low: 30 + rng.below(13), high: 42 + rng.below(13) },
   })
 
-  // A prelude scatters the heads, and may keep some busy. The chord is in its order of choosing.
+  // A prelude scatters the heads, and may keep some busy.
   prelude = List.filled_by(rng.below(4), _ => note_at(0, 100 + rng.below(1000), pitch: 42))
-  chord = List.filled_by(2 + rng.below(5), at => note_at(1000, 2300 - 180 * at, 36 + rng.below(13)))
+  chord = List.filled_by(2 + rng.below(5), at => {
+    note = note_at(1000, 2300 - 180 * at, 36 + rng.below(13))
+    if has_names and rng.below(2) == 0 { naming(rng.below(motors.size), note) } else { note }
+  })
+
   sequel = List.filled_by(rng.below(3), _ => note_at(1100, 1900, 36 + rng.below(13)))
 
   cues = plan(motors, prelude + chord + sequel).schedule.cues
@@ -82,12 +105,35 @@ test "no note of a chord could fare better, except at the cost of an earlier one
     fate_on(motors[at], before.filter(step => step.cue.motor == at), note)
   }))
 
-  given = List.filled_by(chord.size, at => {
-    cue = cues.first_where(cue => cue.note == chord[at]) else return Int(Fate.lost)
-    Int(fates[at][cue.motor])
-  })
+  given = chord.map(note => cues.first_where(cue => cue.note == note)?.motor)
+  Trial { chord, fates, given }
+}
 
-  expect given == best_fates(fates, [])
+fn Trial.fate(self, at: Int) -> Int {
+  Int(if @given[at] is some(motor) { @fates[at][motor] } else { Fate.lost })
+}
+
+test "no note of a chord could fare better, except at the cost of an earlier one" (seed: u32) {
+  trial = random_trial(seed, has_names: false)
+  expect List.filled_by(trial.chord.size, at => trial.fate(at)) == best_fates(trial.fates, [])
+}
+
+test "each note of a chord takes its named motor, or else does its best by the rest" (seed: u32) {
+  trial = random_trial(seed, has_names: true)
+  var taken = List<Int>()
+  for at, note in trial.chord {
+    best = best_fates(trial.fates[at..], taken)
+    is_bound = note.named_motor is some(named)
+      and not taken.has(named)
+      and trial.fates[at][named] is not :lost
+      and Int(trial.fates[at][named]) == best[0]
+    if trial.given[at] is some(motor) { taken.push(motor) }
+    if is_bound {
+      expect trial.given[at] == note.named_motor
+    } else {
+      expect [trial.fate(at)] + best_fates(trial.fates[at + 1..], taken) == best
+    }
+  }
 }
 
 test "a chord that's wider than the lookahead is played cleanly, if it can be" (seed: u32) {

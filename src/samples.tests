@@ -13,6 +13,8 @@ pub fn note_at(start: Int, end: Int, pitch: Pitch = 45) -> Note {
   Note { start: start * 48, end: end * 48, pitch, loudness: 80 }
 }
 
+pub fn naming(motor: Size, note: Note) -> Note { Note { ..note, named_motor: motor } }
+
 pub fn motor_of(travel: Travel, high: Pitch = 127) -> Motor {
   Motor { name: "m", kind: :floppy, range: Range { low: 0, high }, travel, click: 50 }
 }

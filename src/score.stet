@@ -22,8 +22,9 @@ pub data Note {
   end: Tick,
   pitch: Pitch,
   loudness: Loudness,
-  part: Size = 0,  // Its place in the score's parts.
-  rank: Size = 0,  // Its part's rank in an arrangement. The highest is 0.
+  part: Size = 0,             // Its place in the score's parts.
+  rank: Size = 0,             // Its part's rank in an arrangement. The highest is 0.
+  named_motor: Size? = none,  // The place on the shelf of the motor that its part names.
 } where start < end
 
 pub fn Note.is_long(self) -> Bool { @end - @start >= ticks_per_second / 2 }

@@ -66,8 +66,19 @@ pub fn Seating.settle(edit self, motor: Size) {
     panic("the rest of the chord can do without a motor that was offered")
   }
 
-  @players[motor].free_at = @chord[@turn - 1].end
+  @occupy(motor)
 }
+
+// The whole turn of a note that takes this motor, whoever else needs it.
+pub fn Seating.insist(edit self, motor: Size) {
+  is_spare = @offer([motor], 1).has(motor)
+  @occupy(motor)
+
+  // A promise is broken, so the rest share out the other motors afresh.
+  if not is_spare { self = Seating(@players, @chord[@turn..]) }
+}
+
+fn Seating.occupy(edit self, motor: Size) { @players[motor].free_at = @chord[@turn - 1].end }
 
 // Finds a vacant motor for the seat, or else makes one. If it can't, no note moves.
 fn Seating.place(edit self, seat: Seat) -> Bool {
