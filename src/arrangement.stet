@@ -2,6 +2,7 @@
 import ./lines { Mistake, expected }
 import ./pitch { Pitch, name_of }
 import ./score { Note, Score }
+import ./shelf { Motor }
 
 // Any further would take every pitch out of range.
 pub type Shift = Int where -128 < it < 128
@@ -13,10 +14,11 @@ pub data Treatment {
   shift: Shift = 0,
   mono: Bool = false,
   fold: Bool = false,
+  named_motor: Size? = none,  // Its place on the shelf.
 }
 
 // Returns a treatment for each of the score's parts.
-pub fn parse(text: [u8], score: Score) -> List<Treatment> {
+pub fn parse(text: [u8], score: Score, motors: [Motor]) -> List<Treatment> {
   var places = Map<List<u8>, Size>(), named = Map<Size, Treatment>()
   for place, part in score.parts {
     places[part.name.bytes] = place
@@ -27,14 +29,14 @@ pub fn parse(text: [u8], score: Score) -> List<Treatment> {
   lines.each_line(text, words => {
     place = places.get(words[0]) else fail expected("a part that --parts lists", words[0])
     if named.has(place) { fail given_twice(words[0]) }
-    treatment = parse_treatment(words[1..], named.size, by_part[place])
+    treatment = parse_treatment(words[1..], named.size, by_part[place], motors)
     named[place] = treatment
   })
 
   List.filled_by(score.parts.size, place => named.get(place) else Treatment { rank: named.size })
 }
 
-fn parse_treatment(words: [[u8]], rank: Size, notes: [Note]) -> Treatment {
+fn parse_treatment(words: [[u8]], rank: Size, notes: [Note], motors: [Motor]) -> Treatment {
   var treatment = Treatment { rank }, shift: [u8]? = none
   for at, word in words {
     if words[..at].has(word) { fail given_twice(word) }
@@ -44,8 +46,15 @@ fn parse_treatment(words: [[u8]], rank: Size, notes: [Note]) -> Treatment {
       treatment.mono = true
     } else if word == "fold" {
       treatment.fold = true
+    } else if word.strip_prefix("@") is some(name) {
+      if treatment.named_motor is not none {
+        fail Mistake { message: "a part can have only one motor" }
+      }
+
+      treatment.named_motor = motors.find_where(motor => motor.name.bytes == name)
+        else fail expected("@ and the name of a motor on the shelf", word)
     } else if not is_shift(word) {
-      fail expected("mute, mono, fold or a shift such as -12", word)
+      fail expected("mute, mono, fold, @MOTOR or a shift such as -12", word)
     } else if shift is none {
       shift = word
     } else {

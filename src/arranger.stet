@@ -42,6 +42,7 @@ pub fn arrange(score: Score, treatments: [Treatment], motors: [Motor]) -> Arrang
     ..note,
     pitch: note.pitch + treatments[note.part].shift,
     rank: treatments[note.part].rank,
+    named_motor: treatments[note.part].named_motor,
   })
 
   // Parts that share a rank aren't mono, so they keep the order that settles a tie between them.

@@ -50,7 +50,12 @@ fn plainly_thinned(notes: [Note], at: Int, treatment: Treatment) -> Note? {
     if other.start == note.start and is_better { return none }
   }
 
-  Note { ..note, pitch: note.pitch + treatment.shift, rank: treatment.rank }
+  Note {
+    ..note,
+    pitch: note.pitch + treatment.shift,
+    rank: treatment.rank,
+    named_motor: treatment.named_motor,
+  }
 }
 
 test "an arrangement does to each note what a plain model does" (concert: Concert, seed: u32) {
@@ -61,6 +66,7 @@ test "an arrangement does to each note what a plain model does" (concert: Concer
     shift: rng.below(61) - 30,
     mono: rng.below(2) == 0,
     fold: rng.below(2) == 0,
+    named_motor: Size.of(rng.below(concert.shelf.size + 1) - 1),
   })
 
   (motors, notes) = (concert.motors(), concert.notes())
@@ -101,7 +107,7 @@ const demo_arrangement: [u8] = embed "../scores/mountain-king.arrangement"
 
 test "the demo's arrangement saves its tune and its bass on two floppies" {
   (music, motors) = (notation.parse(demo), shelf.parse(demo_shelf))
-  notes = arrange(music, arrangement.parse(demo_arrangement, music), motors).score.notes
+  notes = arrange(music, arrangement.parse(demo_arrangement, music, motors), motors).score.notes
   plan = planner.plan(motors, notes)
   expect notes.size == 208 and plan.cuts == []
   expect plan.left_out.map(note => music.parts[note.part].name) == List.filled(18, "horn")

@@ -76,7 +76,7 @@ fn run(options: Options) {
   claim before arranger.arrange(given, treatments, fitted) {
     ((any midi.parse(_) returned music { given == music })
         or any notation.parse(_) returned music { given == music })
-      and (any arrangement.parse(_, _) returned parsed { treatments == parsed })
+      and (any arrangement.parse(_, _, _) returned parsed { treatments == parsed })
       and any shelf.parse(_) returned listed { fitted == listed }
   }
 
@@ -95,7 +95,7 @@ fn run(options: Options) {
   }
 
   file = options.arrange else return play(options, motors, written, none)
-  treatments = load(file, bytes => arrangement.parse(bytes, written))
+  treatments = load(file, bytes => arrangement.parse(bytes, written, motors))
   arranged = arranger.arrange(written, treatments, motors)
   play(options, motors, arranged.score, arranged.tallies)
 }
