@@ -31,10 +31,11 @@ pub fn arrange(score: Score, treatments: [Treatment], motors: [Motor]) -> Arrang
     }
   }
 
-  // No note is made up or moved in time, and each has its part's rank.
+  // No note is made up or moved in time, and each has its part's rank and named motor.
   claim every note in result.score.notes {
     note.part < treatments.size
       and note.rank == treatments[note.part].rank
+      and note.named_motor == treatments[note.part].named_motor
       and any written in score.notes { comes_from(note, written, treatments[note.part]) }
   }
 
@@ -53,6 +54,7 @@ pub fn arrange(score: Score, treatments: [Treatment], motors: [Motor]) -> Arrang
     note.part < treatments.size
       and not treatments[note.part].mute
       and note.rank == treatments[note.part].rank
+      and note.named_motor == treatments[note.part].named_motor
       and any original in score.notes { comes_from(note, original, treatments[note.part]) }
   }
 

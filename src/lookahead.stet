@@ -1,6 +1,6 @@
 // Chooses a motor for a note, by trying each that the rules allow and playing on for a few notes.
 import ./player { Fit, Player }
-import ./schedule { may_play }
+import ./schedule { may_play, slights_name }
 import ./score { Note }
 import ./seating { Seating }
 import ./ticks { Tick, ticks_per_second }
@@ -23,6 +23,7 @@ pub fn choose_motor(
 ) -> Size? {
   claim (result is none) == players.all(player => not player.can_take(note))
   claim if result is some(motor) { may_play(players, motor, note) }
+  claim if result is some(motor) { not slights_name(players, motor, note) }
 
   // A name can't send a long note to a motor that fits it worse than another.
   allowed = allowed_motors(players, note)
@@ -51,6 +52,9 @@ pub fn choose_motor(
 fn allowed_motors(players: [Player], note: Note) -> List<Size> {
   claim result.is_empty() == players.all(player => not player.can_take(note))
   claim every motor in result { may_play(players, motor, note) }
+  claim every motor in 0..players.size {
+    if may_play(players, motor, note) { result.has(motor) }
+  }
 
   free = List
     .filled_by(players.size, motor => Size(motor))

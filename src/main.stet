@@ -80,6 +80,11 @@ fn run(options: Options) {
       and any shelf.parse(_) returned listed { fitted == listed }
   }
 
+  // Its motors are looked up on the shelf in use.
+  claim before arrangement.parse(_, _, named) {
+    any shelf.parse(_) returned listed { named == listed }
+  }
+
   refuse_overwrites(options)
   written = load(options.score, bytes => {
     if midi.is_midi(bytes) { midi.parse(bytes) } else { notation.parse(bytes) }

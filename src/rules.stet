@@ -38,6 +38,7 @@ pub spec fn is_taken(motor: Int, earlier: [Cue], tick: Int) -> Bool {
 pub spec fn are_kept(motors: [Motor], cues: [Cue], end: Int) -> Bool {
   is_playable(motors, cues)
     and long_notes_fit(motors, cues)
+    and names_are_heeded(motors, cues)
     and seeks_are_covered(cues)
     and cuts_are_for_higher_parts(cues)
     and cues.all(cue => cue.note.end <= end)
@@ -119,6 +120,33 @@ pub spec fn is_as_clean(head: Head, cue: Cue, rival: Head) -> Bool {
       steps > ahead and (number == 0 or steps > rival.travel - ahead)
     }
   }
+}
+
+// A note goes to the motor that its part names, if that's free and reaches it, unless the note is
+// long and goes to one that fits it better.
+pub spec fn names_are_heeded(motors: [Motor], cues: [Cue]) -> Bool {
+  every at, cue in cues {
+    if cue.purpose is :play { heeds_name(motors, cues[..at], cue.motor, cue.uncut()) }
+  }
+}
+
+pub spec fn heeds_name(motors: [Motor], earlier: [Cue], given: Size, note: Note) -> Bool {
+  given < motors.size and every named, motor in motors {
+    if note.named_motor == named
+        and given != named
+        and reaches(motor, note.pitch)
+        and not is_taken(named, earlier, note.start) {
+      is_long(note)
+        and misfit(head_after(motors[given].travel, given, earlier), note)
+          < misfit(head_after(motor.travel, named, earlier), note)
+    }
+  }
+}
+
+// 0 if the head has room for the note ahead, 1 if it has only behind, and otherwise 2.
+pub spec fn misfit(head: Head, note: Note) -> Int {
+  ahead = if head.heading is :outward { head.travel - head.position } else { head.position }
+  if note.steps() <= ahead { 0 } else if note.steps() <= head.travel - ahead { 1 } else { 2 }
 }
 
 // Idle heads move only during loud passages.

@@ -67,6 +67,7 @@ pub type Schedule {
 
   claim rules.is_playable(@motors, @cues)
   claim rules.long_notes_fit(@motors, @cues)
+  claim rules.names_are_heeded(@motors, @cues)
   claim rules.seeks_are_covered(@cues)
 
 pub fn Schedule.new(motors: [Motor]) -> Schedule {
@@ -99,8 +100,18 @@ pub spec fn may_play(players: [Player], motor: Int, note: Note) -> Bool {
   }
 }
 
+// Whether the note's named motor could take it, and this other one has no better fit to offer.
+pub spec fn slights_name(players: [Player], motor: Size, note: Note) -> Bool {
+  note.named_motor is some(named)
+    and named != motor
+    and named < players.size
+    and motor < players.size
+    and players[named].can_take(note)
+    and not (note.is_long() and Int(players[motor].fit(note)) < Int(players[named].fit(note)))
+}
+
 pub fn Schedule.play(edit self, motor: Size, note: Note) {
-  proved require may_play(@players, motor, note)
+  proved require may_play(@players, motor, note) and not slights_name(@players, motor, note)
   proved require @has_started_by(note.start) and @has_settled_by(note.start)
   claim @cues == old @cues + [Cue { motor, note, turns: (old @players)[motor].should_turn(note) }]
 
@@ -129,6 +140,10 @@ fn Schedule.add(edit self, cue: Cue) {
   proved require cue.motor < @players.size and @players[cue.motor].can_take(cue.note)
   proved require if cue.purpose is :play and rules.is_long(cue.uncut()) {
     rules.fits_best(@motors, @cues, cue)
+  }
+
+  proved require if cue.purpose is :play {
+    rules.heeds_name(@motors, @cues, cue.motor, cue.uncut())
   }
 
   proved require if cue.purpose is :seek {
