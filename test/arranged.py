@@ -35,6 +35,14 @@ assert summary[-2:] == [
     "Played 16,200 of 21,600 notes in 360:00.00.",
 ]
 
+# The tune's named motor is the only one that reaches the bass. Its long note wouldn't fit there.
+Path("shelf").write_text("one floppy C1 A4 158 30\ntwo scanner C4 C5 4000000 30")
+Path("song").write_text("bass: p C2:1/2 r:15/2\ntune: p C4:1/2 E4 G4:7\n" * 5400)
+Path("arrangement").write_text("tune @one")
+motors, table, _ = run("song", "--shelf", "shelf", "--arrange", "arrangement").decode().split("\n\n")
+assert [row.split()[:2] for row in motors.splitlines()[1:]] == [["one", "10800"], ["two", "5400"]]
+assert table.splitlines()[2].split() == ["bass", "5400", "0", "0", "0", "5400"]
+
 # Each track has one note, which begins a pulse before that of the track above and is never released.
 TRACKS = 65535
 song = bytearray(b"MThd" + struct.pack(">IHHH", 6, 1, TRACKS, 96))
@@ -44,6 +52,8 @@ for track in range(TRACKS):
     body = b"\0\xff\x03\x03a\nb" + wait + b"\x90\x3c\x50\x01\xff\x2f\0"
     song += b"MTrk" + struct.pack(">I", len(body)) + body
 Path("song").write_bytes(song)
+Path("shelf").write_text("one floppy C1 A4 158 30")
 rows, summary = arrange(run("song", "--parts"))
 assert rows == [[f"t{at + 1}c1", "1", "0", "0", str(min(at, 1)), "0"] for at in range(TRACKS)]
 assert summary[-1].startswith("Played 65,535 of 65,535 notes")
+assert arrange(run("song", "--parts").replace(b" # ", b" @one # ")) == (rows, summary)
