@@ -96,32 +96,46 @@ The words may be written in any order, and apply in this one. The score keeps it
 | `+N` or `-N` | Shifts it by N semitones. No note may leave C-1 to G9. |
 | `mono` | Of its notes that start together, keeps the highest, then the longest, then the loudest. A note that's still sounding when the part's next begins ends there. |
 | `fold` | Moves a note that no motor reaches by the fewest octaves to a pitch that one does, downward on a tie. If there's none, it stays. |
+| `@MOTOR` | Plays it on that motor where it can, as [below](#naming-a-motor). |
 
 The first line's part ranks highest, and parts that aren't named share the lowest rank. Of notes that start together, higher parts choose their motors first. When no free motor reaches a note, it takes one from a lower part, whose note is cut there for good. It picks the lowest part; then, if it's long, the motor whose head fits it best; then the note that would end soonest; and then the first on the shelf.
 
 The report has a line for each cut, such as `Cut C3 of pad at 0:01.00, for tune.` Its last line counts the arranged notes, and cut ones as played.
 
+### Naming a motor
+A part usually wanders among the motors, and its tone and its place in the stereo picture go with it. To keep it on one, add `@` and a name from the shelf in use. With this line, the standard shelf's flatbed sings all 107 notes of the demo's tune:
+
+    tune @flatbed
+
+- When its turn comes, each note goes to that motor if it's free and reaches the note, even if a later note has no other.
+- **A long note is the exception.** One of half a second or more passes over the named motor if another free one fits it better: with no reversal where the named one would make one, or with just a turn as it begins where the named one would reverse in the middle. So a motor with a long travel holds a tune best.
+- Otherwise the note is placed like any other: on another free motor, by a cut, or not at all. The name plays no part in what's cut, and `fold` still goes by the whole shelf.
+- The motor isn't reserved. Other parts use it too, and several may name it.
+
+A name that isn't on the shelf, a bare `@` or two motors on one line is a mistake, even for a muted part.
+
 ## How it works
 Any arrangement is carried out first (arrangement and arranger, in src/), and its notes are then the score.
 
-1. **Assigning** (planner, seating, lookahead, cutting and schedule). A long note, of half a second or more, may only go to the free motors that fit it best. A note in a chord leaves alone those that the rest of the chord needs, if it has a choice. Among the motors allowed, the planner rehearses the next eight notes, up to two seconds ahead, and takes the one that leads to the fewest lost notes and then the fewest reversals.
+1. **Assigning** (planner, seating, lookahead, cutting and schedule). A long note, of half a second or more, may only go to the free motors that fit it best. A note takes its named motor, if that's among those allowed. Failing that, a note in a chord leaves alone those that the rest of the chord needs, if it has a choice. Among the motors allowed, the planner rehearses the next eight notes, up to two seconds ahead, and takes the one that leads to the fewest lost notes and then the fewest reversals.
 2. **Repositioning** (seeking). While the music is as loud as a fortissimo note, an idle head that's short of room runs to the nearer end of its track, and gets its click over with. On the way it quietly doubles a note of the chord.
 3. **Stepping** (timer, phase and head). One loop drives every motor from a 32-bit phase accumulator, at 48,000 ticks a second. Each carry is a step, and the loop leaps over the ticks that have none.
 4. **Sounding** (timbre and mixer). Each step adds a small knock to the mix, and each reversal a click.
 
-On one core, six hours of six-part music (389,000 notes) took about 6 seconds and 70 MB.
+On one core, six hours of six-part music (389,000 notes) took about 6 seconds and 90 MB.
 
 ## What's proved
 These hold for any motors and notes, from the point where they've been read to the steps that the timer hands out. [src/rules.stet](src/rules.stet) states the rules, and [src/forecast.stet](src/forecast.stet) the steps that a list of cues calls for.
 
 **The arrangement**
 - In each part, the notes that go on to the plan and those counted as dropped add up to those written. A muted part loses them all, and one that's neither muted nor `mono` loses none.
-- Each note that goes on has its part's rank, and the start and loudness of one of that part's written notes. Its pitch differs only by the shift and, with `fold`, by whole octaves. Only `mono` changes its end, and only to an earlier one.
+- Each note that goes on has its part's rank and named motor, and the start and loudness of one of that part's written notes. Its pitch differs only by the shift and, with `fold`, by whole octaves. Only `mono` changes its end, and only to an earlier one.
 - The step that does `mono` keeps a highest note of each chord, and leaves no part overlapping itself. The step that does `fold` finds the nearest octave that's reached, downward on a tie. That they're used on every part that asks, the rest of `mono`'s rule, and the count of folded notes are only tested.
 
 **The plan**
 - Even when a note is cut, no motor is given two things to do at once, or a pitch outside the range that the shelf gave it.
 - A note of half a second or more is played without a reversal, if any free motor that reaches it has the room ahead. Failing that, it reverses only as it begins, if any has the room behind. A note that's cut is judged by its uncut length. Notes that start together choose in turn, and a motor that one has taken isn't free for the rest. Of those that are played, the highest part's choose first, and the longest of a rank. That a shorter one never crowds out a longer one of its rank, and that they spare the motors that the rest need, are only tested.
+- A note goes to its named motor if that's free and reaches it when its turn comes, unless it's long and goes to one that fits it better. The other rules here hold whatever is named. That a name changes nothing else is only tested.
 - Every note is either scheduled in full, scheduled and listed as cut, or listed as left out, exactly once. It's left out only if every motor that reaches it is playing another note of the score, of no lower a part. A seek never makes a motor busy, for this rule or the one above.
 - A note is cut only for a higher part's, which no free motor reaches, and which begins on its motor on that tick. The step that picks the motor picks one with the lowest part. How it picks among those, and which part the report blames, are only tested.
 - On every tick of a seek, the notes that are really scheduled have the power of a fortissimo note. The passages that are passed to the chart for shading are just those loud ticks.
@@ -134,9 +148,9 @@ These hold for any motors and notes, from the point where they've been read to t
 - A step is a reversal exactly when the head moves the other way from its last step. Given a reversal, the mixer adds one click for that motor and tick, and the report's count goes up by one. Given any other step, neither happens. That every step gets from the timer to them, and how a click sounds, are only tested.
 
 ## What's only tested
-- **Reading.** Examples cover the text, MIDI and arrangement readers. Generated shelves are read back, and so is the list of parts for generated names. Of the readers, it's only proved that a motor's travel is the number on its line.
+- **Reading.** Examples cover the text, MIDI and arrangement readers, including which motor an `@` names. Generated shelves are read back, and so is the list of parts for generated names. Of the readers, it's only proved that a motor's travel is the number on its line.
 - **Arranging.** Generated arrangements are compared with a plain model, note by note.
-- **Choosing.** Each cut in a generated performance is compared with the one that the rule calls for, from where the heads really were. That a cut note counted as sounding is checked on every call. A chord's motors are compared with every other way to share them out. That a note is always left one of them is checked on every call. Examples cover the lookahead's choices, and when and where a head seeks, and generated passages check that it seeks in time for a long note. A planner that never moved an idle head would pass the proofs.
+- **Choosing.** Each cut in a generated performance is compared with the one that the rule calls for, from where the heads really were. That a cut note counted as sounding is checked on every call. A chord's motors are compared with every other way to share them out, with and without names. That a note is always left one of them is checked on every call. Examples cover the lookahead's choices, and when and where a head seeks, and generated passages check that it seeks in time for a long note. A planner that never moved an idle head would pass the proofs.
 - **Timing.** The timer is compared with a plain loop that visits every tick, which also covers the fractions of a tick. Every pitch is checked against equal temperament.
 - **Sound.** A recording is compared with a plain mix of its steps, and its clicks are matched with the heads' changes of direction. The built program's audio is measured for pitch and loudness.
 - **Charts and the report.** Each column of the chart's data is compared with the steps that were taken in it. Examples cover the drawing and the report's text.
