@@ -54,7 +54,7 @@ fn parse_treatment(words: [[u8]], rank: Size, notes: [Note], motors: [Motor]) ->
       treatment.named_motor = motors.find_where(motor => motor.name.bytes == name)
         else fail expected("@ and the name of a motor on the shelf", word)
     } else if not is_shift(word) {
-      fail expected("mute, mono, fold, @MOTOR or a shift such as -12", word)
+      fail expected("mute, mono, fold or a shift such as -12", word)
     } else if shift is none {
       shift = word
     } else {

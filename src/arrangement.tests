@@ -41,9 +41,9 @@ test refusal {
   ""                               => "accepted"
   "tune\n\ntuba mute"              => "line 3: expected a part that --parts lists, but found 'tuba'"
   "tacet"                          => "line 1: expected a part that --parts lists, but found 'tacet'"
-  "tune 12"                        => "line 1: expected mute, mono, fold, @MOTOR or a shift such as -12, but found '12'"
-  "tune +"                         => "line 1: expected mute, mono, fold, @MOTOR or a shift such as -12, but found '+'"
-  "tune +-1"                       => "line 1: expected mute, mono, fold, @MOTOR or a shift such as -12, but found '+-1'"
+  "tune 12"                        => "line 1: expected mute, mono, fold or a shift such as -12, but found '12'"
+  "tune +"                         => "line 1: expected mute, mono, fold or a shift such as -12, but found '+'"
+  "tune +-1"                       => "line 1: expected mute, mono, fold or a shift such as -12, but found '+-1'"
   "tune\npad\ntune"                => "line 3: 'tune' is given twice"
   "tune mute +1 mute"              => "line 1: 'mute' is given twice"
   "tune +0 -0"                     => "line 1: a part can have only one shift"
@@ -54,7 +54,7 @@ test refusal {
   "pad +9223372036854775807"       => "line 1: +9223372036854775807 takes a note outside C-1 to G9"
   "pad -99999999999999999999"      => "line 1: -99999999999999999999 takes a note outside C-1 to G9"
   "pad +99999999999999999999 mute" => "accepted"
-  "tune drive"                     => "line 1: expected mute, mono, fold, @MOTOR or a shift such as -12, but found 'drive'"
+  "tune drive"                     => "line 1: expected mute, mono, fold or a shift such as -12, but found 'drive'"
   "tune @Drive"                    => "line 1: expected @ and the name of a motor on the shelf, but found '@Drive'"
   "tune @ drive"                   => "line 1: expected @ and the name of a motor on the shelf, but found '@'"
   "pad\ntune mute @"               => "line 2: expected @ and the name of a motor on the shelf, but found '@'"
