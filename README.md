@@ -125,27 +125,30 @@ Any arrangement is carried out first (arrangement and arranger, in src/), and it
 On one core, six hours of six-part music (389,000 notes) took about 6 seconds and 90 MB.
 
 ## What's proved
-These hold for any motors and notes, from the point where they've been read to the steps that the timer hands out. [src/rules.stet](src/rules.stet) states the rules, and [src/forecast.stet](src/forecast.stet) the steps that a list of cues calls for.
+These hold for any motors and notes, from the point where they've been read to the steps that the heads take. Reading the files is only tested, and so is turning the results into the audio, the chart and the report. [src/rules.stet](src/rules.stet) states the rules, and [src/forecast.stet](src/forecast.stet) the steps that a list of cues calls for.
 
 **The arrangement**
-- In each part, the notes that go on to the plan and those counted as dropped add up to those written. A muted part loses them all, and one that's neither muted nor `mono` loses none.
-- Each note that goes on has its part's rank and named motor, and the start and loudness of one of that part's written notes. Its pitch differs only by the shift and, with `fold`, by whole octaves. Only `mono` changes its end, and only to an earlier one.
-- The step that does `mono` keeps a highest note of each chord, and leaves no part overlapping itself. The step that does `fold` finds the nearest octave that's reached, downward on a tie. That they're used on every part that asks, the rest of `mono`'s rule, and the count of folded notes are only tested.
+- In each part, the notes that are kept and those counted as dropped add up to those written. A muted part keeps none, and one that's neither muted nor `mono` keeps as many as were written. That's only a count: that no note is doubled in place of another is only tested.
+- Each note that's kept has its part's rank and named motor, and the start and loudness of one of that part's written notes. Its pitch differs only by the shift and, with `fold`, by whole octaves. Only `mono` changes its end, and only to an earlier one.
+- `mono` keeps a highest note of each chord, and leaves no part overlapping itself. `fold` finds the nearest octave that's reached, downward on a tie. That they're applied to every part that asks, the rest of `mono`'s rule, and the count of folded notes are only tested.
 
 **The plan**
+
+Here a motor is free unless it's playing a note of the score, so a seek never counts as keeping it busy.
 - Even when a note is cut, no motor is given two things to do at once, or a pitch outside the range that the shelf gave it.
-- A note of half a second or more is played without a reversal, if any free motor that reaches it has the room ahead. Failing that, it reverses only as it begins, if any has the room behind. A note that's cut is judged by its uncut length. Notes that start together choose in turn, and a motor that one has taken isn't free for the rest. Of those that are played, the highest part's choose first, and the longest of a rank. That a shorter one never crowds out a longer one of its rank, and that they spare the motors that the rest need, are only tested.
+- Every note is either played in full, played and listed as cut, or listed as left out, exactly once. It's left out only if every motor that reaches it is playing another note, whose part ranks at least as high.
+- Notes that start together choose their motors in turn, and a motor that one has taken isn't free for the rest. Of those that are played, the highest part's choose first, and within a rank the longest. That a shorter note never crowds out a longer one of its rank, and that each spares the motors that the rest need, are only tested.
+- A long note, of half a second or more, is played without a reversal if any free motor that reaches it has the room ahead. Failing that, it reverses only as it begins, if any has the room behind. A note that's cut is judged by its uncut length.
 - A note goes to its named motor if that's free and reaches it when its turn comes, unless it's long and goes to one that fits it better. The other rules here hold whatever is named. That a name changes nothing else is only tested.
-- Every note is either scheduled in full, scheduled and listed as cut, or listed as left out, exactly once. It's left out only if every motor that reaches it is playing another note of the score, of no lower a part. A seek never makes a motor busy, for this rule or the one above.
-- A note is cut only for a higher part's, which no free motor reaches, and which begins on its motor on that tick. The step that picks the motor picks one with the lowest part. How it picks among those, and which part the report blames, are only tested.
-- On every tick of a seek, the notes that are really scheduled have the power of a fortissimo note. The passages that are passed to the chart for shading are just those loud ticks.
+- A note is cut only for a higher part's note that no free motor reaches, and which takes over its motor at that moment. Of the notes that could be cut, one of the lowest part is picked. Which of those, and which part the report blames, are only tested.
+- All through a seek, the notes being played are together as loud as a fortissimo note, going by their written dynamics. The passages that the chart is given to shade are just those that are that loud.
 
 **The performance**
-- The plan is made for the shelf that was read, and for the score that was read, as any arrangement leaves it. The timer is given the same motors and all of the plan's cues, in order, and runs until every cue is over.
-- It takes exactly the steps that were forecast: each once, in order of time, on its own tick, and with the position and the reversal that the plan went by. So the rules above hold of the real steps. Taking a step never panics or hangs.
+- The plan is made for the shelf and the score that were read, after any arrangement. All of it is performed, on those motors, to its end.
+- The heads take exactly the steps that were planned: each once, in order, on time, and with the planned position and reversal. So the rules above hold of the real steps. The timer never crashes or hangs in taking one.
 - A note's steps begin on its first tick, and keep to its pitch's rate up to its end with no drift. That each rate is the right one for its pitch is only tested.
 - Each step moves one head by exactly one, and no head is ever beyond the travel that the shelf gave its motor.
-- A step is a reversal exactly when the head moves the other way from its last step. Given a reversal, the mixer adds one click for that motor and tick, and the report's count goes up by one. Given any other step, neither happens. That every step gets from the timer to them, and how a click sounds, are only tested.
+- A step is a reversal exactly when the head moves the other way from its last step. For each reversal that they're given, the mixer adds one click and the motor's count of clicks goes up by one, and neither happens for any other step. That they're given every step is only tested. Nothing is proved of how it sounds, and a very high note can begin with a pop like a click ([REVIEWS.md](REVIEWS.md)).
 
 ## What's only tested
 - **Reading.** Examples cover the text, MIDI and arrangement readers, including which motor an `@` names. Generated shelves are read back, and so is the list of parts for generated names. Of the readers, it's only proved that a motor's travel is the number on its line.
