@@ -96,3 +96,23 @@ test "the recording is the plain mix of every step, on each motor's own sounds" 
   // A sample is cut to a whole number, and is added up in 32-bit floats.
   for at, level in levels { expect (level - expected[at]).abs() < 1.1 }
 }
+
+fn clickless(kind: Kind) -> Motor { Motor { ..motor_of(100), kind, click: 0 } }
+
+// The left channel of a recording that lasts up to that tick.
+fn left_channel(motor: Motor, cues: [Cue], end: Int) -> List<Int> {
+  var audio = List<u8>()
+  _ = performance.record([motor], cues, end, bytes => audio.extend(bytes))
+  List.filled_by(end + click_ticks, tick => Int(i16.wrap(audio.load_le16(44 + 4 * tick))))
+}
+
+fn peak(levels: [Int]) -> Int {
+  levels.map(level => level.abs()).max() else panic("it's empty")
+}
+
+test "a high note doesn't pop as it begins or ends" {
+  (kind, pitch) = each((Kind.disc, 107), (Kind.scanner, 127))
+  cue = Cue { motor: 0, note: note_at(0, 125, pitch), turns: false }
+  levels = left_channel(clickless(kind), [cue], 6000)
+  expect peak(levels) <= 2 * peak(levels[3500..5000])
+}
