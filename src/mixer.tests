@@ -1,7 +1,9 @@
 import ./performance
+import ./pitch { Pitch }
 import ./planner
 import ./samples { motor_of, note_at, steps_of }
-import ./schedule { Cue }
+import ./schedule { Cue, Purpose }
+import ./score { Loudness }
 import ./shelf
 
 fn step_at(tick: Int, reversed: Bool, motor: Size = 0) -> Step {
@@ -115,4 +117,38 @@ test "a high note doesn't pop as it begins or ends" {
   cue = Cue { motor: 0, note: note_at(0, 125, pitch), turns: false }
   levels = left_channel(clickless(kind), [cue], 6000)
   expect peak(levels) <= 2 * peak(levels[3500..5000])
+}
+
+// Plays that pitch held and then at each length, with silences between.
+fn check_peaks(kind: Kind, pitch: Pitch, loudness: Loudness, purpose: Purpose, lengths: [Int]) {
+  held_ticks = 12_000  // This is two periods of the lowest pitch.
+  var cues = List<Cue>(), start = 0
+  for length in [held_ticks] + lengths {
+    note = Note { start, end: start + length, pitch, loudness }
+    cues.push(Cue { motor: 0, note, turns: false, purpose })
+    start = note.end + click_ticks
+  }
+
+  levels = left_channel(clickless(kind), cues, start)
+  held = peak(levels[4000..held_ticks - 1000])
+  expect held > 0 and peak(levels) <= 2 * held
+}
+
+test "no pitch on any kind of motor peaks at over twice its held peak" {
+  set_time_limit(120s)
+  lengths: List<Int> = [1, 5, 20, 80, 320, 640, 960, 1100, 1500, 3000]
+  check_peaks(each(Kind.all), each(0..128), 32, :play, lengths)
+}
+
+// Beyond this, a note is held between its accent and its release.
+type Length = Int where 1 <= it <= 5000
+
+test "nor does a note or a seek of any length and loudness" (
+  kind: Kind,
+  pitch: Pitch,
+  loudness: Loudness,
+  purpose: Purpose,
+  lengths: [Length; 8],
+) {
+  check_peaks(kind, pitch, loudness, purpose, lengths.map(length => Int(length)))
 }
