@@ -10,7 +10,7 @@
 4. No motor is given a pitch outside its range.
 5. Every written note is played as arranged (on time, in tune and in full), or else counted as dropped, cut or left out.
 6. Idle heads move only during loud passages, and a moving head never keeps a note waiting.
-7. A click sounds when a head reverses, and at no other time.
+7. A click sounds when a head reverses, and at no other time. Apart from its clicks, no lone note or seek peaks at more than twice the peak that its pitch and loudness have once held.
 8. No note is left out while a motor that reaches it is free or playing a lower part, and none is cut except for a higher part.
 9. A note goes to the motor that its part names, if that's free and reaches it when its turn comes, unless the note is long and another free motor fits it better.
 

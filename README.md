@@ -120,7 +120,7 @@ Any arrangement is carried out first (arrangement and arranger, in src/), and it
 1. **Assigning** (planner, seating, lookahead, cutting and schedule). A long note, of half a second or more, may only go to the free motors that fit it best. A note takes its named motor, if that's among those allowed. Failing that, a note in a chord leaves alone those that the rest of the chord needs, if it has a choice. Among the motors allowed, the planner rehearses the next eight notes, up to two seconds ahead, and takes the one that leads to the fewest lost notes and then the fewest reversals.
 2. **Repositioning** (seeking). While the music is as loud as a fortissimo note, an idle head that's short of room runs to the nearer end of its track, and gets its click over with. On the way it quietly doubles a note of the chord.
 3. **Stepping** (timer, phase and head). One loop drives every motor from a 32-bit phase accumulator, at 48,000 ticks a second. Each carry is a step, and the loop leaps over the ticks that have none.
-4. **Sounding** (timbre and mixer). Each step adds a small knock to the mix, and each reversal a click.
+4. **Sounding** (timbre and mixer). Each step adds a small knock to the mix, and each reversal a click. As a note begins or changes in loudness, it rings as if it had always been held at that level, so it doesn't pop.
 
 On one core, six hours of six-part music (389,000 notes) took about 6 seconds and 90 MB.
 
@@ -148,14 +148,14 @@ Here a motor is free unless it's playing a note of the score, so a seek never co
 - The heads take exactly the steps that were planned: each once, in order, on time, and with the planned position and reversal. So the rules above hold of the real steps. The timer never crashes or hangs in taking one.
 - A note's steps begin on its first tick, and keep to its pitch's rate up to its end with no drift. That each rate is the right one for its pitch is only tested.
 - Each step moves one head by exactly one, and no head is ever beyond the travel that the shelf gave its motor.
-- A step is a reversal exactly when the head moves the other way from its last step. For each reversal that they're given, the mixer adds one click and the motor's count of clicks goes up by one, and neither happens for any other step. That they're given every step is only tested. Nothing is proved of how it sounds, and a very high note can begin with a pop like a click ([REVIEWS.md](REVIEWS.md)).
+- A step is a reversal exactly when the head moves the other way from its last step. For each reversal that they're given, the mixer adds one click and the motor's count of clicks goes up by one, and neither happens for any other step. That they're given every step is only tested. Nothing is proved of how it sounds.
 
 ## What's only tested
 - **Reading.** Examples cover the text, MIDI and arrangement readers, including which motor an `@` names. Generated shelves are read back, and so is the list of parts for generated names. Of the readers, it's only proved that a motor's travel is the number on its line.
 - **Arranging.** Generated arrangements are compared with a plain model, note by note.
 - **Choosing.** Each cut in a generated performance is compared with the one that the rule calls for, from where the heads really were. That a cut note counted as sounding is checked on every call. A chord's motors are compared with every other way to share them out, with and without names. That a note is always left one of them is checked on every call. Examples cover the lookahead's choices, and when and where a head seeks, and generated passages check that it seeks in time for a long note. A planner that never moved an idle head would pass the proofs.
 - **Timing.** The timer is compared with a plain loop that visits every tick, which also covers the fractions of a tick. Every pitch is checked against equal temperament.
-- **Sound.** A recording is compared with a plain mix of its steps, and its clicks are matched with the heads' changes of direction. The built program's audio is measured for pitch and loudness.
+- **Sound.** A recording is compared with a plain mix of its steps, and its clicks are matched with the heads' changes of direction. The peaks of lone notes and seeks are compared with their held peak, for every pitch and kind of motor, and for generated lengths and loudnesses. The built program's audio is measured for pitch and loudness.
 - **Charts and the report.** Each column of the chart's data is compared with the steps that were taken in it. Examples cover the drawing and the report's text.
 
 Apart from the proofs, generated performances and the demo are audited against the rules in [NOTES.md](NOTES.md), from the steps that were really taken.

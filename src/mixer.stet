@@ -17,7 +17,12 @@ data Stereo { left: F32, right: F32 }
 
 fn Stereo.scaled(self, gain: F32) -> Stereo { Stereo { left: @left * gain, right: @right * gain } }
 
-type Channel { kind: Kind, pan: Stereo, click_gain: F32 }
+type Channel {
+  kind: Kind,
+  pan: Stereo,
+  click_gain: F32,
+  step_gain: F32 = 0.0,  // That of its latest step.
+}
 
 pub type Mixer {
   timbres: List<Timbre>,    // One for each kind.
@@ -49,11 +54,22 @@ pub fn Mixer.add(edit self, step: Step) {
   claim Mixer.add_click.calls.size == Int(step.reversed)
   claim before Mixer.add_click(_, motor, tick) { motor == step.cue.motor and tick == step.tick }
 
-  channel = @channels[step.cue.motor]
+  edit channel = @channels[step.cue.motor]
   sounds = @timbres[Int(channel.kind)]
-  at = step.tick - @start
-  gain = channel.pan.scaled(sounds.gains[step.cue.note.pitch] * envelope(step.cue.note, step.tick))
-  overlay(sounds.steps[step.lateness], gain, edit @left[at..], edit @right[at..])
+  note = step.cue.note
+  edit left = @left[step.tick - @start..]
+  edit right = @right[step.tick - @start..]
+  gain = sounds.gains[note.pitch] * envelope(note, step.tick)
+  overlay(sounds.steps[step.lateness], channel.pan.scaled(gain), edit left, edit right)
+
+  // A high note's knocks are far louder than the note, and only cancel each other out if they're
+  // equal. So it has to ring on as if it had always been held at this gain, or it would pop.
+  change = if step.tick == note.start { gain } else { gain - channel.step_gain }
+  if change != 0.0 {
+    overlay(sounds.tails[note.pitch], channel.pan.scaled(change), edit left, edit right)
+  }
+
+  channel.step_gain = gain
   if step.reversed { @add_click(step.cue.motor, step.tick) }
 }
 

@@ -57,11 +57,17 @@ test "a thousand steps at once don't clip or wrap" {
 fn plain_mix(motors: [Motor], steps: [Step], length: Size) -> List<F64> {
   timbres = motors.map(motor => Timbre(motor.kind))
   var levels = List.filled(2 * length, 0.0)
+  var last_gains = Map<(Size, Int), F64>()  // By each note's motor and start.
   for step in steps {
     (motor, note) = (step.cue.motor, step.cue.note)
     timbre = timbres[motor]
     knock_gain = F64(timbre.gains[note.pitch] * envelope(note, step.tick))
-    var sounds: List<(List<F32>, F64)> = [(timbre.steps[step.lateness], knock_gain)]
+    change =
+      knock_gain - replace(edit last_gains.get_or_insert((motor, note.start), 0.0), knock_gain)
+    var sounds: List<(List<F32>, F64)> = [
+      (timbre.steps[step.lateness], knock_gain),
+      (timbre.tails[note.pitch], change),
+    ]
     if step.reversed {
       sounds.push((timbre.click, 0.006 * F64(motors[motor].click)))
     }

@@ -1,5 +1,5 @@
 // The sound of one step, and of one reversal. Each is a knock that sets a few parts of the machine
-// ringing. A note is nothing but these knocks, at the rate of its pitch.
+// ringing. A held note is nothing but these knocks, at the rate of its pitch.
 import math { tau }
 import ./phase
 import ./pitch { Pitch, rate_of }
@@ -21,7 +21,8 @@ table resonances(kind: Kind) -> [(F64, F64); 3] {
 pub data Timbre {
   steps: List<List<F32>>,  // One for each lateness.
   click: List<F32>,
-  gains: List<F32>,  // One for each pitch. They make all pitches and kinds equally loud.
+  gains: List<F32>,        // One for each pitch. They make all pitches and kinds equally loud.
+  tails: List<List<F32>>,  // One for each pitch.
 }
 
 pub fn Timbre.new(kind: Kind) -> Timbre {
@@ -33,7 +34,24 @@ pub fn Timbre.new(kind: Kind) -> Timbre {
   // A reversal takes up the slack in the gears, which is sharper than a step and rings for longer.
   click = knock(tones.map(((hertz, level)) => (1.7 * hertz, level)), click_ticks, 0.0)
   gains = List.filled_by(128, pitch => 1.0 / steady_level(steps, pitch))
-  Timbre { steps, click, gains }
+  tails = List.filled_by(128, pitch => tail(steps, pitch))
+  Timbre { steps, click, gains, tails }
+}
+
+// What's left to ring of all the earlier steps, as a held note takes its next. It's timed as if
+// that were a note's first step, and is empty if each knock dies away before the next.
+fn tail(steps: [List<F32>], pitch: Pitch) -> List<F32> {
+  var ringing = List<F32>()
+  for steps_ago in 1..step_ticks {
+    // In parts of a tick.
+    age = tick_parts + phase.length_of(steps_ago * tick_parts, rate_of(pitch))
+    if age >= step_ticks * tick_parts { break }
+    rest = steps[age % tick_parts][age / tick_parts..]
+    ringing.grow_to(rest.size, 0.0)
+    for tick, sample in rest { ringing[tick] += sample }
+  }
+
+  ringing
 }
 
 // The root mean square of a held note, in which each step overlaps those before it.
