@@ -64,3 +64,15 @@ test "a seek quietly doubles the note that covers it" {
 test "a head that reaches no note of the chord seeks at its highest pitch" {
   expect disguise(Range { low: 60, high: 62 }, [note_at(0, 100, pitch: 69)]) == 62
 }
+
+test "a legato solo makes no seeks, though its notes are loud where they overlap" {
+  (tune, loudness) = ([60, 62, 64, 65, 67, 65, 64, 62], each(79, 80))
+  notes = List.filled_by(128, at => {
+    Note { ..note_at(500 * at, 500 * at + 510, tune[at % 8]), loudness }
+  })
+
+  motors = shelf.parse(shelf.standard)
+  cues = planner.plan(motors, notes).schedule.cues
+  expect cues.count(cue => cue.purpose is :seek) == 0
+  expect steps_of(motors, cues).count(step => step.reversed) == 23
+}
