@@ -155,12 +155,20 @@ fn check_choice(witnesses: [Witness], cue: Cue) {
 }
 
 // The music can only get softer when a note ends, so those are the times to look at.
+fn is_loud_between(played: [Note], start: Int, end: Int) -> Bool {
+  endings = played.map(note => note.end).filter(tick => start < tick < end)
+  (endings + [start]).all(tick => {
+    played.sum(note => if note.start <= tick < note.end { note.loudness.pow(2) } else { 0 })
+      >= 112 * 112
+  })
+}
+
+// A loud passage can only begin with a note.
 fn check_cover(played: [Note], seek: Note) {
-  endings = played.map(note => note.end).filter(tick => seek.start < tick < seek.end)
-  for tick in endings + [seek.start] {
-    sounding = played.filter(note => note.start <= tick < note.end)
-    expect sounding.sum(note => note.loudness.pow(2)) >= 112 * 112
-  }
+  expect played.reversed().any(first => {
+    first.start <= seek.start
+      and is_loud_between(played, first.start, max(first.start + 4800, seek.end))
+  })
 }
 
 test "small, crowded concerts keep the rules" (concert: Concert) {

@@ -62,6 +62,12 @@ pub fn plan(motors: [Motor], notes: [Note]) -> Plan {
   }
 
   claim rules.choose_in_turn(result.schedule.cues)
+  claim rules.seeks_are_in_passages(result.schedule.cues)
+
+  // The chart shades the whole of each loud passage, and no shorter burst.
+  claim every tick in 0..max_tick {
+    is_within(result.loud_passages, tick) == rules.is_in_passage(result.schedule.cues, tick)
+  }
 
   // In a chord, the highest part chooses first, then the longest note, and then the highest.
   queue = notes.sorted_by(note => (note.start, note.rank, -note.end, -note.pitch))

@@ -5,7 +5,7 @@ import ./head { Head }
 import ./schedule { Cue }
 import ./score { Note }
 import ./shelf { Motor }
-import ./ticks { ticks_per_second }
+import ./ticks { max_tick, ticks_per_second }
 
 pub spec fn reaches(motor: Motor, pitch: Int) -> Bool {
   motor.range.low <= pitch <= motor.range.high
@@ -40,6 +40,7 @@ pub spec fn are_kept(motors: [Motor], cues: [Cue], end: Int) -> Bool {
     and long_notes_fit(motors, cues)
     and names_are_heeded(motors, cues)
     and seeks_are_covered(cues)
+    and seeks_are_in_passages(cues)
     and cuts_are_for_higher_parts(cues)
     and cues.all(cue => cue.note.end <= end)
 }
@@ -149,7 +150,23 @@ pub spec fn misfit(head: Head, note: Note) -> Int {
   if note.steps() <= ahead { 0 } else if note.steps() <= head.travel - ahead { 1 } else { 2 }
 }
 
-// Idle heads move only during loud passages.
+// Idle heads move only during loud passages that last at least a tenth of a second.
+pub spec fn seeks_are_in_passages(cues: [Cue]) -> Bool {
+  every cue in cues {
+    if cue.purpose is :seek {
+      every tick in cue.note.start..cue.note.end { is_in_passage(cues, tick) }
+    }
+  }
+}
+
+// Whether that tick is part of a tenth of a second that's loud all through.
+pub spec fn is_in_passage(cues: [Cue], tick: Int) -> Bool {
+  any start in 0..=max_tick - 4800 {
+    start <= tick < start + 4800 and is_loud_during(cues, start, start + 4800)
+  }
+}
+
+// The music is loud all through every seek.
 pub spec fn seeks_are_covered(cues: [Cue]) -> Bool {
   every cue in cues {
     if cue.purpose is :seek { is_loud_during(cues, cue.note.start, cue.note.end) }

@@ -1,7 +1,8 @@
 import ./notation
-import ./planner
-import ./samples { note_at, steps_of }
-import ./shelf
+import ./planner { Passage }
+import ./samples { motor_of, note_at, steps_of }
+import ./score { Dynamic }
+import ./shelf { Motor }
 
 const duo = "bass floppy C1 A4 200 30\ntreble scanner C5 C7 99999 30"
 
@@ -75,4 +76,45 @@ test "a legato solo makes no seeks, though its notes are loud where they overlap
   cues = planner.plan(motors, notes).schedule.cues
   expect cues.count(cue => cue.purpose is :seek) == 0
   expect steps_of(motors, cues).count(step => step.reversed) == 23
+}
+
+// Times are in slots of 20 ms, so five make a tenth of a second.
+type Slot = Int where 0 <= it < 20
+type Slots = Int where 1 <= it <= 7
+
+test "seeks and shading are just where the music has been loud for long enough" (
+  sketches: List<(Slot, Slots, Dynamic)>,
+) {
+  notes = sketches.map(((start, length, dynamic)) => {
+    Note { ..note_at(1000 + 20 * start, 1000 + 20 * (start + length)), loudness: dynamic.loudness }
+  })
+
+  // The prelude leaves the first motor short of room, with further to go than there's time for.
+  prelude = note_at(0, 1000, pitch: 96)
+  seeker = Motor { ..motor_of(4000), range: Range { low: 96, high: 96 } }
+  motors = [seeker] + notes.map(_ => motor_of(9999, high: 45))
+  plan = planner.plan(motors, [prelude] + notes)
+
+  var loud_slots = 0, chord_start = 0, seeks = List<Int>(), passages = List<Passage>()
+  for tick in 48_000..=48_000 + 960 * 27 by 960 {
+    if notes.any(note => note.start == tick or note.end == tick) {
+      if loud_slots >= 5 { seeks.push(chord_start) }
+      chord_start = tick
+    }
+
+    sounding = notes.filter(note => note.start <= tick < note.end)
+    if sounding.sum(note => note.loudness.pow(2)) >= 112 * 112 {
+      loud_slots += 1
+    } else {
+      if loud_slots >= 5 {
+        passages.push(Passage { start: tick - 960 * loud_slots, end: tick })
+      }
+
+      loud_slots = 0
+    }
+  }
+
+  expect plan.loud_passages == passages
+  expect plan.schedule.cues.filter(cue => cue.purpose is :seek).map(cue => Int(cue.note.start))
+    == seeks
 }
