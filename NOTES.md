@@ -9,7 +9,7 @@
 3. A long note goes to a motor that can finish it without reversing whenever a suitable one is free. This goes by its uncut length, and holds even if its part names a motor.
 4. No motor is given a pitch outside its range.
 5. Every written note is played as arranged (on time, in tune and in full), or else counted as dropped, cut or left out.
-6. Idle heads move only during loud passages, and a moving head never keeps a note waiting.
+6. Idle heads move only during loud passages that last at least a tenth of a second, and a moving head never keeps a note waiting.
 7. A click sounds when a head reverses, and at no other time. Apart from its clicks, no lone note or seek peaks at more than twice the peak that its pitch and loudness have once held.
 8. No note is left out while a motor that reaches it is free or playing a lower part, and none is cut except for a higher part.
 9. A note goes to the motor that its part names, if that's free and reaches it when its turn comes, unless the note is long and another free motor fits it better.
@@ -25,6 +25,8 @@
 - A note that cuts another doesn't spare the motor that the rest of its chord needs. So a later note of the chord can be left out, where another pick would have left it a note to cut.
 - The lookahead is a heuristic, so it can leave out or break a note that would have been played cleanly if an earlier chord had chosen otherwise. It doesn't weigh ranks, and counts any note that would find no free motor as lost.
 - A long note doesn't cut another to get a better fit. A motor counts as busy until the very note that takes it has its turn.
+- Between two changes of the chord, heads seek only if the music will have been loud for a tenth of a second, without a break, by the second change. So in a run of quick loud notes, seeking begins with the one that completes the tenth. The start of a note that's left out counts as a change too.
+- The chart shades the whole of each loud passage of a tenth of a second or more, and no shorter burst.
 - A head is short of room when less than half of its track is ahead, or when the lookahead sees a long note in its range that would fit after a seek. For that, the lookahead's two seconds count from the next change of the chord. A seek pauses when the music softens, and the report counts each stretch of it between two changes of the chord.
 - A head begins a seek even if it may not finish it. That can use up the room that a long note had, which then turns as it begins.
 - A line of a score, a shelf or an arrangement ends with LF or CR LF. A CR alone doesn't end a line, or a comment.

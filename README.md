@@ -118,7 +118,7 @@ A name that isn't on the shelf, a bare `@` or two motors on one line is a mistak
 Any arrangement is carried out first (arrangement and arranger, in src/), and its notes are then the score.
 
 1. **Assigning** (planner, seating, lookahead, cutting and schedule). A long note, of half a second or more, may only go to the free motors that fit it best. A note takes its named motor, if that's among those allowed. Failing that, a note in a chord leaves alone those that the rest of the chord needs, if it has a choice. Among the motors allowed, the planner rehearses the next eight notes, up to two seconds ahead, and takes the one that leads to the fewest lost notes and then the fewest reversals.
-2. **Repositioning** (seeking). While the music is as loud as a fortissimo note, an idle head that's short of room runs to the nearer end of its track, and gets its click over with. On the way it quietly doubles a note of the chord.
+2. **Repositioning** (seeking). In a loud passage, where the music is as loud as a fortissimo note for a tenth of a second or more, an idle head that's short of room runs to the nearer end of its track, and gets its click over with. On the way it quietly doubles a note of the chord.
 3. **Stepping** (timer, phase and head). One loop drives every motor from a 32-bit phase accumulator, at 48,000 ticks a second. Each carry is a step, and the loop leaps over the ticks that have none.
 4. **Sounding** (timbre and mixer). Each step adds a small knock to the mix, and each reversal a click. As a note begins or changes in loudness, it rings as if it had always been held at that level, so it doesn't pop.
 
@@ -141,7 +141,7 @@ Here a motor is free unless it's playing a note of the score, so a seek never co
 - A long note, of half a second or more, is played without a reversal if any free motor that reaches it has the room ahead. Failing that, it reverses only as it begins, if any has the room behind. A note that's cut is judged by its uncut length.
 - A note goes to its named motor if that's free and reaches it when its turn comes, unless it's long and goes to one that fits it better. The other rules here hold whatever is named. That a name changes nothing else is only tested.
 - A note is cut only for a higher part's note that no free motor reaches, and which takes over its motor at that moment. Of the notes that could be cut, one of the lowest part is picked. Which of those, and which part the report blames, are only tested.
-- All through a seek, the notes being played are together as loud as a fortissimo note, going by their written dynamics. The passages that the chart is given to shade are just those that are that loud.
+- All through a seek, the notes being played are together as loud as a fortissimo note, going by their written dynamics, in a passage that stays so for a tenth of a second or more. The chart is given the whole of each such passage to shade, and nothing else.
 
 **The performance**
 - The plan is made for the shelf and the score that were read, after any arrangement. All of it is performed, on those motors, to its end.
@@ -153,7 +153,7 @@ Here a motor is free unless it's playing a note of the score, so a seek never co
 ## What's only tested
 - **Reading.** Examples cover the text, MIDI and arrangement readers, including which motor an `@` names. Generated shelves are read back, and so is the list of parts for generated names. Of the readers, it's only proved that a motor's travel is the number on its line.
 - **Arranging.** Generated arrangements are compared with a plain model, note by note.
-- **Choosing.** Each cut in a generated performance is compared with the one that the rule calls for, from where the heads really were. That a cut note counted as sounding is checked on every call. A chord's motors are compared with every other way to share them out, with and without names. That a note is always left one of them is checked on every call. Examples cover the lookahead's choices, and when and where a head seeks, and generated passages check that it seeks in time for a long note. A planner that never moved an idle head would pass the proofs.
+- **Choosing.** Each cut in a generated performance is compared with the one that the rule calls for, from where the heads really were. That a cut note counted as sounding is checked on every call. A chord's motors are compared with every other way to share them out, with and without names. That a note is always left one of them is checked on every call. Examples cover the lookahead's choices, and when and where a head seeks, and generated passages check that it seeks in time for a long note, and begins with the note that completes the tenth of a second. A planner that never moved an idle head would pass the proofs.
 - **Timing.** The timer is compared with a plain loop that visits every tick, which also covers the fractions of a tick. Every pitch is checked against equal temperament.
 - **Sound.** A recording is compared with a plain mix of its steps, and its clicks are matched with the heads' changes of direction. The peaks of lone notes and seeks are compared with their held peak, for every pitch and kind of motor, and for generated lengths and loudnesses. The built program's audio is measured for pitch and loudness.
 - **Charts and the report.** Each column of the chart's data is compared with the steps that were taken in it. Examples cover the drawing and the report's text.

@@ -118,7 +118,7 @@ fn play(options: Options, motors: [Motor], score: Score, tallies: [Tally]?) {
   trail = perform(motors, cues, score.end, options.audio)
   if options.chart is some(file) {
     refuse_overwrites(options)  // A link that led nowhere may now lead to the audio.
-    io.save_or_print(file.path(), write => write(chart.svg(motors, trail, plan.loud_passages)))
+    io.save_or_print(file.path(), write => write(chart.svg(motors, trail, plan.loud_passages())))
   }
 
   var text = if options.cues { report.cue_sheet(motors, cues) + "\n" } else { "" }

@@ -2,14 +2,17 @@
 import ./cutting
 import ./lookahead
 import ./rules
-import ./schedule { Schedule }
+import ./schedule { Cue, Schedule }
 import ./score { Note, is_loud }
 import ./seating { Seating }
 import ./seeking { Cover }
 import ./shelf { Motor }
-import ./ticks { Tick, max_tick }
+import ./ticks { Tick, max_tick, ticks_per_second }
 
 pub data Passage { start: Tick, end: Tick } where start < end
+
+// A shorter burst, as where two notes of a legato overlap, hides nothing.
+fn Passage.is_long_enough(self) -> Bool { @end - @start >= ticks_per_second / 10 }
 
 // A note that lost its motor, and the note of a higher part that took it.
 pub data Cut { note: Note, cause: Note }
@@ -18,11 +21,53 @@ spec fn is_within(passages: [Passage], tick: Int) -> Bool {
   any passage in passages { passage.start <= tick < passage.end }
 }
 
+// Whether the note is inside one of these that's long enough.
+spec fn is_hidden(passages: [Passage], note: Note) -> Bool {
+  any passage in passages {
+    passage.is_long_enough() and passage.start <= note.start and note.end <= passage.end
+  }
+}
+
+spec fn are_apart(passages: [Passage]) -> Bool {
+  every later in 0..passages.size {
+    every earlier in 0..later { passages[earlier].end < passages[later].start }
+  }
+}
+
+// A tenth of a second that's loud can't span the gap between two stretches.
+proof fn long_stretches_are_passages(loud: [Passage], cues: [Cue]) {
+  require are_apart(loud)
+  require every tick in 0..max_tick { is_within(loud, tick) == rules.is_loud_at(cues, tick) }
+  claim every tick in 0..max_tick {
+    rules.is_in_passage(cues, tick) == any passage in loud {
+      passage.is_long_enough() and passage.start <= tick < passage.end
+    }
+  }
+
+  prove every passage in loud { not is_within(loud, passage.end) }
+  prove every passage in loud {
+    every tick in passage.start..passage.end {
+      if passage.is_long_enough() { rules.is_in_passage(cues, tick) }
+    }
+  } by {
+    spec start = min(tick, passage.end - 4800)
+    prove if passage.is_long_enough() { rules.is_loud_during(cues, start, start + 4800) }
+  }
+
+  prove every start in 0..=max_tick - 4800 {
+    if rules.is_loud_during(cues, start, start + 4800) {
+      any passage in loud { passage.start <= start and start + 4800 <= passage.end }
+    }
+  } by {
+    prove if rules.is_loud_during(cues, start, start + 4800) { is_within(loud, start) }
+  }
+}
+
 pub type Plan {
   pub readonly schedule: Schedule,
   pub readonly left_out: List<Note> = [],
   pub readonly cuts: List<Cut> = [],
-  pub readonly loud_passages: List<Passage> = [],
+  loud: List<Passage> = [],   // Wherever it has been loud, however briefly.
   now: Tick = 0,              // How far the planning has got.
   sounding: List<Note> = [],  // The notes that are being played then.
 }
@@ -45,9 +90,14 @@ pub type Plan {
       == @schedule.cues.count(cue => cue.is_cut() and cue.uncut() == note)
   }
 
-  // The passages that the chart shades are just the loud ones.
+  // Each stretch of loud music is listed whole, and each seek is inside one that's long enough.
   claim every tick in 0..max_tick {
-    is_within(@loud_passages, tick) == (tick < @now and rules.is_loud_at(@schedule.cues, tick))
+    is_within(@loud, tick) == (tick < @now and rules.is_loud_at(@schedule.cues, tick))
+  }
+
+  claim are_apart(@loud) and @loud.all(passage => passage.end <= @now)
+  claim every cue in @schedule.cues {
+    if cue.purpose is :seek { is_hidden(@loud, cue.note) }
   }
 
 pub fn plan(motors: [Motor], notes: [Note]) -> Plan {
@@ -66,7 +116,7 @@ pub fn plan(motors: [Motor], notes: [Note]) -> Plan {
 
   // The chart shades the whole of each loud passage, and no shorter burst.
   claim every tick in 0..max_tick {
-    is_within(result.loud_passages, tick) == rules.is_in_passage(result.schedule.cues, tick)
+    is_within(result.loud_passages(), tick) == rules.is_in_passage(result.schedule.cues, tick)
   }
 
   // In a chord, the highest part chooses first, then the longest note, and then the highest.
@@ -91,7 +141,12 @@ pub fn plan(motors: [Motor], notes: [Note]) -> Plan {
   }
 
   planned.advance(max_tick, [])
+  proof long_stretches_are_passages(planned.loud, planned.schedule.cues)
   planned
+}
+
+pub fn Plan.loud_passages(self) -> List<Passage> {
+  @loud.filter(passage => passage.is_long_enough())
 }
 
 spec fn Plan.mentions(self, written: Note) -> Int {
@@ -102,7 +157,7 @@ spec fn Plan.is_over_by(self, end: Int) -> Bool {
   @sounding.all(note => note.end <= end) and @schedule.cues.all(cue => cue.note.end <= end)
 }
 
-// Lets time pass up to the next note, and repositions heads wherever it's loud.
+// Lets time pass up to the next note, and repositions heads wherever it's loud for long enough.
 fn Plan.advance(edit self, until: Tick, remaining: [Note]) {
   proved require @now <= until
   claim @now == until
@@ -125,11 +180,13 @@ fn Plan.advance(edit self, until: Tick, remaining: [Note]) {
     end = min(until, @sounding.map(note => note.end).min() else until)
     prove every tick in @now..end { rules.is_loud_at(@schedule.cues, tick) == is_loud(@sounding) }
     if is_loud(@sounding) {
-      cover = Cover { start: @now, end, sounding: @sounding }
+      passage = extend_passages(edit @loud, Passage { start: @now, end })
+      if passage.is_long_enough() {
+        cover = Cover { start: @now, end, sounding: @sounding }
 
-      // This is the heads' only chance under this cover, so they look ahead from its end.
-      seeking.reposition(edit @schedule, cover, lookahead.window(remaining, end))
-      extend_passages(edit @loud_passages, Passage { start: @now, end })
+        // This is the heads' only chance under this cover, so they look ahead from its end.
+        seeking.reposition(edit @schedule, cover, lookahead.window(remaining, end))
+      }
     }
 
     @sounding.retain(note => note.end > end)
@@ -137,7 +194,8 @@ fn Plan.advance(edit self, until: Tick, remaining: [Note]) {
   }
 }
 
-fn extend_passages(edit passages: List<Passage>, next: Passage) {
+// Returns the passage that `next` is now the end of.
+fn extend_passages(edit passages: List<Passage>, next: Passage) -> Passage {
   claim every tick in 0..max_tick {
     is_within(passages, tick) == (is_within(old passages, tick) or next.start <= tick < next.end)
   }
@@ -147,6 +205,8 @@ fn extend_passages(edit passages: List<Passage>, next: Passage) {
   } else {
     passages.push(next)
   }
+
+  passages[passages.size - 1]
 }
 
 fn Plan.assign(edit self, note: Note, upcoming: [Note], edit seating: Seating) {

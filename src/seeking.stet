@@ -23,7 +23,10 @@ pub fn reposition(edit schedule: Schedule, cover: Cover, upcoming: [Note]) {
   claim schedule.keeps_free(old schedule, cover.end)
   claim (old schedule.cues).is_prefix_of(schedule.cues)
   claim every cue in schedule.cues[old schedule.cues.size..] {
-    cue.purpose is :seek and not cue.is_cut() and cue.note.end <= cover.end
+    cue.purpose is :seek
+      and not cue.is_cut()
+      and cover.start <= cue.note.start
+      and cue.note.end <= cover.end
   }
 
   claim every tick: Tick {

@@ -114,7 +114,7 @@ test "seeks and shading are just where the music has been loud for long enough" 
     }
   }
 
-  expect plan.loud_passages == passages
+  expect plan.loud_passages() == passages
   expect plan.schedule.cues.filter(cue => cue.purpose is :seek).map(cue => Int(cue.note.start))
     == seeks
 }
