@@ -684,3 +684,14 @@ test "a short burst doesn't use up the room that a long note had" with scenarios
       """
   })
 }
+
+test "a low note in a short score is one line across the chart" with scenarios {
+  with_tool(() => {
+    write_file("song", "a: C2:4")
+    picture = run_command("song --chart -").stdout
+    lane = picture.cut_text(">floppy-a</text>").1 else panic("floppy-a has no lane")
+    [_, idle, _, playing, ..] = lane.split_text(`<path d="`).list() else panic("a lane has paths")
+    expect idle.starts_with("\"")
+    expect playing.starts_with("M0 56L") and playing.count("M") == 1 and playing.count("L") == 1200
+  })
+}
