@@ -26,6 +26,7 @@
 - The lookahead is a heuristic, so it can leave out or break a note that would have been played cleanly if an earlier chord had chosen otherwise. It doesn't weigh ranks, and counts any note that would find no free motor as lost.
 - A long note doesn't cut another to get a better fit. A motor counts as busy until the very note that takes it has its turn.
 - Between two changes of the chord, heads seek only if the music will have been loud for a tenth of a second, without a break, by the second change. So in a run of quick loud notes, seeking begins with the one that completes the tenth. The start of a note that's left out counts as a change too.
+- The chart draws each note and seek as one line, from its start to its end on the cue sheet. A column is idle only if its motor has no cue during it, and is playing if a note shares it with a seek.
 - The chart shades the whole of each loud passage of a tenth of a second or more, and no shorter burst.
 - A head is short of room when less than half of its track is ahead, or when the lookahead sees a long note in its range that would fit after a seek. For that, the lookahead's two seconds count from the next change of the chord. A seek pauses when the music softens, and the report counts each stretch of it between two changes of the chord.
 - A head begins a seek even if it may not finish it. That can use up the room that a long note had, which then turns as it begins.

@@ -156,7 +156,7 @@ Here a motor is free unless it's playing a note of the score, so a seek never co
 - **Choosing.** Each cut in a generated performance is compared with the one that the rule calls for, from where the heads really were. That a cut note counted as sounding is checked on every call. A chord's motors are compared with every other way to share them out, with and without names. That a note is always left one of them is checked on every call. Examples cover the lookahead's choices, and when and where a head seeks, and generated passages check that it seeks in time for a long note, and begins with the note that completes the tenth of a second. A planner that never moved an idle head would pass the proofs.
 - **Timing.** The timer is compared with a plain loop that visits every tick, which also covers the fractions of a tick. Every pitch is checked against equal temperament.
 - **Sound.** A recording is compared with a plain mix of its steps, and its clicks are matched with the heads' changes of direction. The peaks of lone notes and seeks are compared with their held peak, for every pitch and kind of motor, and for generated lengths and loudnesses. The built program's audio is measured for pitch and loudness.
-- **Charts and the report.** Each column of the chart's data is compared with the steps that were taken in it. Examples cover the drawing and the report's text.
+- **Charts and the report.** Each column of the chart's data is compared with the steps that were taken in it, and each line that's drawn with the cues. Examples cover the rest of the drawing and the report's text.
 
 Apart from the proofs, generated performances and the demo are audited against the rules in [NOTES.md](NOTES.md), from the steps that were really taken.
 

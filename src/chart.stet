@@ -102,13 +102,13 @@ fn y_of(motor: Motor, position: Int) -> F64 {
   F64(10 * lane_height * (motor.travel - position) / motor.travel) / 10.0
 }
 
-// A level line for each stretch in which the head stood still.
+// A level line for each stretch in which the motor had no cue.
 fn idle_path(motor: Motor, lane: Lane) -> Text {
   var path = "", since = 0
   for x, position in lane.positions() {
-    if lane.columns[x] is not none {
+    if lane.purposes[x] is not none {
       since = x + 1
-    } else if x + 1 == lane.columns.size or lane.columns[x + 1] is not none {
+    } else if x + 1 == lane.purposes.size or lane.purposes[x + 1] is not none {
       path.add("M{since} {y_of(motor, position)}H{x + 1}")
     }
   }
@@ -119,19 +119,18 @@ fn idle_path(motor: Motor, lane: Lane) -> Text {
 // A line across each column, by way of its extremes if the head reversed there.
 fn moving_path(motor: Motor, lane: Lane, purpose: Purpose) -> Text {
   var path = "", position = 0, pen_x: Int? = none
-  for x, slot in lane.columns {
-    column = slot else continue
-    if column.purpose == purpose {
+  for x, next in lane.positions() {
+    if lane.purposes[x] == purpose {
       if pen_x != x { path.add("M{x} {y_of(motor, position)}") }
-      if column.has_click {
+      if lane.columns[x] is some(column) and column.has_click {
         path.add("V{y_of(motor, column.low)}V{y_of(motor, column.high)}")
       }
 
-      path.add("L{x + 1} {y_of(motor, column.last)}")
+      path.add("L{x + 1} {y_of(motor, next)}")
       pen_x = x + 1
     }
 
-    position = column.last
+    position = next
   }
 
   path

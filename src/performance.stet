@@ -13,7 +13,7 @@ import ./wav
 pub fn mime(motors: [Motor], cues: [Cue], end: Tick) -> Trail {
   proved require rules.are_kept(motors, cues, end)
 
-  var timer = Timer(motors, cues), trail = Trail(motors.size, end)
+  var timer = Timer(motors, cues), trail = Trail(motors.size, cues, end)
   timer.run(end, step => trail.add(step))
   timer.finish()
   trail
@@ -25,7 +25,7 @@ pub fn record<E>(motors: [Motor], cues: [Cue], end: Tick, write: fn([u8]) fails 
 
   length = end + click_ticks  // The last step has time to die away.
   write(wav.header(length))
-  var timer = Timer(motors, cues), mixer = Mixer(motors), trail = Trail(motors.size, end)
+  var timer = Timer(motors, cues), mixer = Mixer(motors), trail = Trail(motors.size, cues, end)
   var block = List.filled(block_ticks * bytes_per_tick, u8(0))
   for start in 0..length by block_ticks {
     count = min(block_ticks, length - start)

@@ -1,32 +1,32 @@
 import ./performance
 import ./planner
 import ./samples { Concert, concert_end, note_at, steps_of }
-import ./schedule { Cue }
 
 test "a column keeps the extremes of a bounce, and a still head stays where it was" {
-  var trail = Trail(1, 12_000)
   cue = Cue { motor: 0, note: note_at(0, 250), turns: false }
+  var trail = Trail(1, [cue], 12_000)
   for at, position in [1, 2, 3, 2] {
     trail.add(Step { cue, tick: 10 + at, lateness: 0, position, reversed: at == 3 })
   }
 
   lane = trail.lanes[0]
-  expect lane.columns[1] == Column { last: 2, low: 1, high: 3, purpose: :play, has_click: true }
+  expect lane.columns[1] == Column { last: 2, low: 1, high: 3, has_click: true }
   expect lane.positions()[..3] == [0, 2, 2] and lane.clicks == 1
 }
 
 test "a column with both a note and a seek shows the note" {
-  var trail = Trail(1, 12_000)
-  for at, purpose in each([Purpose.seek, :play], [Purpose.play, :seek]) {
-    cue = Cue { motor: 0, note: note_at(0, 250), turns: false, purpose }
-    trail.add(Step { cue, tick: at, lateness: 0, position: at + 1, reversed: false })
-  }
+  (first, second) = each((Purpose.seek, Purpose.play), (Purpose.play, Purpose.seek))
+  cues = [
+    Cue { motor: 0, note: note_at(0, 15), turns: false, purpose: first },
+    Cue { motor: 0, note: note_at(15, 30), turns: false, purpose: second },
+  ]
 
-  expect trail.lanes[0].columns[0]?.purpose == :play
+  // Each column is 10 ms.
+  expect Trail(1, cues, 12 * 48_000).lanes[0].purposes[..4] == [first, :play, second, none]
 }
 
 test "every tick has a column" (end: Tick) {
-  trail = Trail(0, end)
+  trail = Trail(0, [], end)
   expect trail.column_count * trail.column_ticks >= end
 }
 
@@ -36,12 +36,11 @@ fn plain_column(steps: [Step]) -> Column? {
     last: try positions.last(),
     low: try positions.min(),
     high: try positions.max(),
-    purpose: if steps.all(step => step.cue.purpose is :seek) { :seek } else { :play },
     has_click: steps.any(step => step.reversed),
   }
 }
 
-// A longer score has wider columns, in which notes and seeks meet.
+// A longer score has wider columns.
 test "each column sums up the steps that were taken in it" (concert: Concert, silence: u8) {
   motors = concert.motors()
   cues = planner.plan(motors, concert.notes()).schedule.cues
