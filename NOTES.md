@@ -13,6 +13,7 @@
 7. A click sounds when a head reverses, and at no other time. Apart from its clicks, no lone note or seek peaks at more than twice the peak that its pitch and loudness have once held.
 8. No note is left out while a motor that reaches it is free or playing a lower part, and none is cut except for a higher part.
 9. A note goes to the motor that its part names, if that's free and reaches it when its turn comes, unless the note is long and another free motor fits it better.
+10. No output overwrites an input or the other output, under any name.
 
 ## Other rules
 - Every head starts at position 0, facing outward. A travel of 80 allows positions 0 to 80.
@@ -43,6 +44,6 @@
 - The report's count of drums and notes of no length names no part, and comes before the cuts. The cuts are in the order of the notes that made them.
 - Motors need different names, and stand from left to right in the stereo picture in the shelf's order.
 - The audio runs 1,024 samples past the end of the score, so that the last step can die away.
-- An output replaces any file of its name, all at once, but may not be an input or the other output. The audio is written before the chart, and stays if the chart can't be written.
-- An output counts as standard output under any name, such as a link to it or the file that it's redirected to.
+- An output replaces any file of its name, all at once. The audio is written before the chart, and stays if the chart can't be written.
+- An output counts as standard output under any name, such as a link to it or the file that it's redirected to. So `-` is refused if standard output is redirected to an input file.
 - Ctrl-C stops a run within two seconds, and leaves no unfinished file. A run that's killed outright leaves a hidden one, until the next run writes that output.

@@ -134,13 +134,8 @@ fn play(options: Options, motors: [Motor], score: Score, tallies: [Tally]?) {
 
 fn is_stdout(output: cli.FileOrDash?) -> Bool {
   file = output else return false
-  path = path_to_compare(file) else return true
+  path = file.path() else return true
   path.text() == "/dev/stdout" or io.is_same_file(path, "/dev/stdout")
-}
-
-// A pipe can't be looked up as /dev/fd/1.
-fn path_to_compare(output: cli.FileOrDash) -> Path? {
-  if output.text() == "/dev/fd/1" { "/dev/stdout" } else { output.path() }
 }
 
 fn perform(motors: [Motor], cues: [Cue], end: Tick, audio: cli.FileOrDash?) -> Trail {
@@ -169,19 +164,28 @@ fn refuse_overwrites(options: Options) {
     fail cli.invalid("orchestra", "the audio and the chart can't both go to standard output")
   }
 
-  var taken: List<Path> = [options.score.path()]
-  if options.shelf is some(file) { taken.push(file.path()) }
-  if options.arrange is some(file) { taken.push(file.path()) }
-  for named in [options.audio, options.chart] {
-    file = named else continue
-    output = path_to_compare(file) else continue
-    for other in taken {
-      // Only is_within can tell that two names are the same before either file exists.
-      if io.is_same_file(output, other) or io.is_within(output, other) {
-        fail cli.invalid("orchestra", "an output would overwrite another of the files")
-      }
-    }
+  var inputs: List<Path> = [options.score.path()]
+  if options.shelf is some(file) { inputs.push(file.path()) }
+  if options.arrange is some(file) { inputs.push(file.path()) }
+  outputs = [options.audio, options.chart].filter_map(output => path_to_compare(try output))
+  if outputs.any(output => inputs.any(input => io.is_same_file(output, input)))
+      or (outputs is [first, second] and would_be_one_file(second, first)) {
+    fail cli.invalid("orchestra", "an output would overwrite another of the files")
+  }
+}
 
-    taken.push(output)
+// A terminal or a socket may be both standard input and standard output, and loses nothing by it.
+fn path_to_compare(output: cli.FileOrDash) -> Path? {
+  if output.path() is some(path) { return path }
+  if io.stat("/dev/stdout")?.kind == :file { "/dev/stdout" } else { none }
+}
+
+// Only is_within can tell that two names are the same before either file exists. But it goes by
+// their places in the folders, and a pipe has none.
+fn would_be_one_file(first: Path, second: Path) -> Bool {
+  if io.stat(first) is not none or io.stat(second) is not none {
+    io.is_same_file(first, second)
+  } else {
+    io.is_within(first, second)
   }
 }

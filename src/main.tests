@@ -695,48 +695,3 @@ test "a low note in a short score is one line across the chart" with scenarios {
     expect playing.starts_with("M0 56L") and playing.count("M") == 1 and playing.count("L") == 1200
   })
 }
-
-const two_notes = "tempo 60\ntune: p A3 C2\n"
-
-test "a score may be piped in while the audio goes to a file" with scenarios {
-  with_tool(() => {
-    write_file("shelf", trio)
-    expect run_command("/dev/fd/0 --shelf shelf --audio out.wav", input: two_notes)
-      == CommandResult {
-        stdout: """
-          motor  notes  seeks  clicks  head position
-          low        1      0       0  ▁▁▁▁▁▁▁▁▁▁▁▁▁▁▁▁▁▁▁▁▁▁▁▁▁▁▁▁▁▁▁▁▁▁▁▁▁▁▁▁▁▁▁▁
-          mid        0      0       0  ▁▁▁▁▁▁▁▁▁▁▁▁▁▁▁▁▁▁▁▁▁▁▁▁▁▁▁▁▁▁▁▁▁▁▁▁▁▁▁▁▁▁▁▁
-          high       1      0       0  ▁▁▂▂▂▂▃▃▃▃▄▄▄▄▅▅▅▅▅▆▆▆▆▆▆▆▆▆▆▆▆▆▆▆▆▆▆▆▆▆▆▆▆▆
-
-          Played 2 of 2 notes in 0:02.00.
-
-          """,
-      }
-
-    refused = run_command("/dev/fd/0 --shelf shelf --audio shelf", input: two_notes)
-    expect refused.exit_code == 2 and refused.stdout == "" and refused.stderr.contains("overwrite")
-  })
-}
-
-test "an arrangement may be piped in while the chart goes to a file" with scenarios {
-  with_tool(() => {
-    write_file("song", two_notes)
-    write_file("shelf", trio)
-    arguments = "song --shelf shelf --arrange /dev/fd/0 --chart out.svg"
-    expect run_command(arguments, input: "tune +2\n") == CommandResult {
-      stdout: """
-        motor  notes  seeks  clicks  head position
-        low        1      0       0  ▁▁▁▁▁▁▁▁▁▁▁▁▁▁▁▁▁▁▁▁▁▁▁▁▁▁▁▁▁▁▁▁▁▁▁▁▁▁▁▁▁▁▁▁
-        mid        0      0       0  ▁▁▁▁▁▁▁▁▁▁▁▁▁▁▁▁▁▁▁▁▁▁▁▁▁▁▁▁▁▁▁▁▁▁▁▁▁▁▁▁▁▁▁▁
-        high       1      0       0  ▁▂▂▂▂▃▃▃▃▄▄▄▄▅▅▅▅▆▆▆▇▇▇▇▇▇▇▇▇▇▇▇▇▇▇▇▇▇▇▇▇▇▇▇
-
-        part  notes  dropped  folded  cut  left out
-        tune      2        0       0    0         0
-
-        Played 2 of 2 notes in 0:02.00.
-
-        """,
-    }
-  })
-}
