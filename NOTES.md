@@ -46,4 +46,4 @@
 - The audio runs 1,024 samples past the end of the score, so that the last step can die away.
 - An output replaces any file of its name, all at once. The audio is written before the chart, and stays if the chart can't be written.
 - An output counts as standard output under any name, such as a link to it or the file that it's redirected to. So `-` is refused if standard output is redirected to an input file.
-- Ctrl-C stops a run within two seconds, and leaves no unfinished file. A run that's killed outright leaves a hidden one, until the next run writes that output.
+- Ctrl-C leaves no unfinished file, whenever and however often it comes. It stops a run at once, or as soon as that file has been removed. A run that's killed outright leaves a hidden one, until the next run writes that output.

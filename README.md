@@ -159,7 +159,7 @@ Here a motor is free unless it's playing a note of the score, so a seek never co
 - **Timing.** The timer is compared with a plain loop that visits every tick, which also covers the fractions of a tick. Every pitch is checked against equal temperament.
 - **Sound.** A recording is compared with a plain mix of its steps, and its clicks are matched with the heads' changes of direction. The peaks of lone notes and seeks are compared with their held peak, for every pitch and kind of motor, and for generated lengths and loudnesses. The built program's audio is measured for pitch and loudness.
 - **Charts and the report.** Each column of the chart's data is compared with the steps that were taken in it, and each line that's drawn with the cues. Examples cover the rest of the drawing and the report's text.
-- **Files.** The built program is given every mix of pipes and plain files, and an output that's another of its files under various names.
+- **Files.** The built program is given every mix of pipes and plain files, and an output that's another of its files under various names. It's interrupted all through a run, while slowed almost to a stop, and has to leave each output old or whole.
 
 Apart from the proofs, generated performances and the demo are audited against the rules in [NOTES.md](NOTES.md), from the steps that were really taken.
 

@@ -4,6 +4,7 @@ import io
 import sockets
 import system
 import tasks
+import unix { SignalKind }
 import ./arrangement
 import ./arranger { Tally }
 import ./chart
@@ -37,14 +38,10 @@ data Options {
 
 Options is cli.Cli { score as "SCORE" }
 
-fn main() -> u8 {
-  // A save that's canceled removes its unfinished file, which may be gigabytes.
-  (exit_code, received) = sockets.until_signal([:int, :term, :hup], 2s, run_command_line)
-  if received is some(signal) { Signals.exit_with_signal(signal) }
-  exit_code
-}
+// Only `save` knows how to leave nothing behind after a signal.
+claim never uses files except [files.read, save]
 
-fn run_command_line() -> u8 {
+fn main() -> u8 {
   options = cli.read<Options>("orchestra") catch e { return cli.report(e) }
   run(options) catch failure {
     return match failure {
@@ -118,7 +115,8 @@ fn play(options: Options, motors: [Motor], score: Score, tallies: [Tally]?) {
   trail = perform(motors, cues, score.end, options.audio)
   if options.chart is some(file) {
     refuse_overwrites(options)  // A link that led nowhere may now lead to the audio.
-    io.save_or_print(file.path(), write => write(chart.svg(motors, trail, plan.loud_passages())))
+    picture = chart.svg(motors, trail, plan.loud_passages())
+    save(file, write => write(picture))
   }
 
   var text = if options.cues { report.cue_sheet(motors, cues) + "\n" } else { "" }
@@ -143,15 +141,49 @@ fn perform(motors: [Motor], cues: [Cue], end: Tick, audio: cli.FileOrDash?) -> T
 
   target = audio else return performance.mime(motors, cues, end)
   var trail: Trail? = none
-  io.save_or_print(target.path(), write => {
-    trail = performance.record(motors, cues, end, block => {
-      // A write doesn't notice a signal by itself.
-      if not tasks.yield_now() { fail io.error(target.path() else "/dev/stdout", :canceled) }
-      write(block)
-    })
-  })
-
+  save(target, write => { trail = performance.record(motors, cues, end, write) })
   trail else panic("a save that succeeds has run the performance")
+}
+
+// A signal ends the program at once, except while a file is unfinished. Then it cancels the save,
+// which removes that file. Neither a time limit nor a second signal can cut the removal short.
+fn save(output: cli.FileOrDash, fill: fn(fn([u8]) fails io.Error) fails io.Error) {
+  path = output.path() else return io.with_stdout(fill)
+
+  // A pipe leaves nothing behind, and a write to it may block for ever.
+  if io.stat(path) is some(stat) and stat.kind is not :file { return io.save_or_print(path, fill) }
+
+  sockets.receive_signals(stop_signals(), signals => {
+    (failure, received) = tasks.race(() => save_until_canceled(path, fill), () => signals.next())
+    quit_if_signaled(received else signals.next(wait: 0s))
+    if failure is some(e) { fail e }
+  })
+}
+
+// It returns its failure, as a side of a race has to.
+fn save_until_canceled(path: Path, fill: fn(fn([u8]) fails io.Error) fails io.Error) -> io.Error? {
+  io.save_or_print(path, write => fill(block => {
+    // A write doesn't notice by itself that it has been canceled.
+    if not tasks.yield_now() { fail io.error(path, :canceled) }
+    write(block)
+  })) catch e {
+    return e
+  }
+
+  none
+}
+
+// A queue would catch even those that the program was started to ignore, as by a script's `&`.
+fn stop_signals() -> List<SignalKind> {
+  :held(level, heeded) = Signals.catch([:int, :term, :hup], mutes: false, ms: 0) else return []
+  quit_if_signaled(Signals.release(level, failed: false))
+  heeded
+}
+
+fn quit_if_signaled(received: SignalKind?) {
+  signal = received else return
+  Signals.exit_with_signal(signal)
+  tasks.quit(signal.exit_code())
 }
 
 fn load<T: Owned>(file: cli.File, parse: fn([u8]) -> T fails Mistake) -> T {
