@@ -1,7 +1,7 @@
 # Notes
 
 ## Open questions
-- **Should a long note go to its part's named motor, even if another free motor fits it better?** It doesn't. The ticket for `@` makes no exception for a long note, but SPEC.md promises it a motor that can finish it without reversing (rule 3), and the ticket doesn't lift that. So the name gives way if its motor would reverse and another wouldn't, or would reverse in the middle and another only as the note begins. A tune can still change motor on those notes.
+None.
 
 ## Rules that always hold
 1. No head ever steps beyond its travel, even when a note is cut.
