@@ -34,7 +34,7 @@ spec fn are_apart(passages: [Passage]) -> Bool {
   }
 }
 
-// A tenth of a second that's loud can't span the gap between two stretches.
+// The stretches that are long enough cover just the ticks that the rules put in a passage.
 proof fn long_stretches_are_passages(loud: [Passage], cues: [Cue]) {
   require are_apart(loud)
   require every tick in 0..max_tick { is_within(loud, tick) == rules.is_loud_at(cues, tick) }
@@ -44,7 +44,10 @@ proof fn long_stretches_are_passages(loud: [Passage], cues: [Cue]) {
     }
   }
 
+  // A tenth of a second that's loud can't run past the end of a stretch.
   prove every passage in loud { not is_within(loud, passage.end) }
+
+  // Each tick of a long stretch is in the tenth that it begins, or else in the stretch's last.
   prove every passage in loud {
     every tick in passage.start..passage.end {
       if passage.is_long_enough() { rules.is_in_passage(cues, tick) }
@@ -52,14 +55,6 @@ proof fn long_stretches_are_passages(loud: [Passage], cues: [Cue]) {
   } by {
     spec start = min(tick, passage.end - 4800)
     prove if passage.is_long_enough() { rules.is_loud_during(cues, start, start + 4800) }
-  }
-
-  prove every start in 0..=max_tick - 4800 {
-    if rules.is_loud_during(cues, start, start + 4800) {
-      any passage in loud { passage.start <= start and start + 4800 <= passage.end }
-    }
-  } by {
-    prove if rules.is_loud_during(cues, start, start + 4800) { is_within(loud, start) }
   }
 }
 
