@@ -86,7 +86,9 @@ for sent in SIGNALS:
     process.send_signal(sent)
     assert process.wait() == 0 and files_in(sent.name) == whole, f"{sent.name} wasn't ignored"
 
-# A pipe that nobody is reading doesn't hold the program up.
+# A pipe that nobody is reading doesn't hold the program up. It grows a pipe to 256 KB, so it
+# takes a longer score for the chart to stall.
+Path("score").write_text("".join(f"{pitch}: {pitch}:800\n" for pitch in PITCHES))
 for output, name in itertools.product(["--audio", "--chart"], ["-", "/dev/fd/{}"]):
     reading, writing = os.pipe()
     command = [os.environ["PROGRAM"], "score", output, name.format(writing)]
