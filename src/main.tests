@@ -695,3 +695,140 @@ test "a low note in a short score is one line across the chart" with scenarios {
     expect playing.starts_with("M0 56L") and playing.count("M") == 1 and playing.count("L") == 1200
   })
 }
+
+test "a score's sections follow one another, each at its own tempo" with scenarios {
+  song = "# Two sections\ntempo 60\na: p C3:1/2 | E4+G3\nb: p r:1/4 A2\n"
+    + "tempo 120\nb: C5 C7\na: Bb2\n"
+  motors = "low floppy C2 B3 200 30\nhigh disc C4 C6 1000 20\n"
+  with_tool(() => {
+    expect report_with_cues(song, motors) == """
+        start      end  motor  cue   pitch  steps
+      0:00.00  0:00.50  low    play  C3        66
+      0:00.50  0:01.00  high   play  E4       165
+      0:00.50  0:01.00  low    play  G3        98
+      0:01.00  0:01.25  low    play  A#2       30
+      0:01.00  0:01.12  high   play  C5        66
+
+      motor  notes  seeks  clicks  head position
+      low        3      0       0  ▁▁▁▂▂▂▂▂▂▂▂▃▃▃▃▃▃▃▄▄▄▄▄▅▅▅▅▅▆▆▆▆▆▇▇▇▇▇▇▇▇███
+      high       2      0       0  ▁▁▁▁▁▁▁▁▁▁▁▁▁▁▁▁▁▁▁▁▁▁▁▁▁▂▂▂▂▂▂▂▂▂▂▂▂▂▃▃▃▃▃▃
+
+      Left out A2 at 0:00.25: every motor that reaches it is busy.
+      Left out C7 at 0:01.12: no motor reaches it.
+      Played 5 of 7 notes in 0:01.25.
+
+      """
+  })
+}
+
+test "a long note turns first on a long track, sooner than be broken on a short one"
+    with scenarios {
+  song = "tempo 60\na: p A3 F3 A2 A3 A2:1/2\n"
+  motors = "short floppy A2 A3 150 30\nlong scanner A2 A3 400 50\n"
+  with_tool(() => {
+    expect report_with_cues(song, motors) == """
+        start      end  motor  cue   pitch  steps
+      0:00.00  0:01.00  long   play  A3       220
+      0:01.00  0:02.00  long   play  F3       175
+      0:02.00  0:03.00  short  play  A2       110
+      0:03.00  0:04.00  long   play  A3       220  turns first
+      0:04.00  0:04.50  long   play  A2        55
+
+      motor  notes  seeks  clicks  head position
+      short      1      0       0  ▁▁▁▁▁▁▁▁▁▁▁▁▁▁▁▁▁▁▁▁▂▂▃▃▄▄▅▅▆▆▆▆▆▆▆▆▆▆▆▆▆▆▆▆
+      long       4      0       1  ▁▂▂▃▃▃▄▄▅▅▅▆▆▆▆▇▇▇████████████▇▇▆▆▆▅▅▅▄▄▄▃▃▃
+
+      Played 5 of 5 notes in 0:04.50.
+
+      """
+  })
+}
+
+test "a long note leaves a named motor that would have to turn, and a short one turns it"
+    with scenarios {
+  song = "tempo 60\ntune: p C3:1 C3:1/2 E3:1/4\n"
+  with_tool(() => {
+    expect arranged_report(song, drive_and_flatbed, "tune @drive\n") == """
+        start      end  motor    cue   pitch  steps
+      0:00.00  0:01.00  drive    play  C3       131
+      0:01.00  0:01.50  flatbed  play  C3        66
+      0:01.50  0:01.75  drive    play  E3        42  turns first
+
+      motor    notes  seeks  clicks  head position
+      drive        2      0       1  ▁▁▂▂▂▂▃▃▃▃▄▄▄▄▅▅▅▅▅▆▆▆▆▇▇▇▇▇▇▇▇▇▇▇▇▇▇▇▆▆▆▆▅▅
+      flatbed      1      0       0  ▁▁▁▁▁▁▁▁▁▁▁▁▁▁▁▁▁▁▁▁▁▁▁▁▁▁▁▁▁▁▁▁▁▁▁▁▁▁▁▁▁▁▁▁
+
+      part  notes  dropped  folded  cut  left out
+      tune      3        0       0    0         0
+
+      Played 3 of 3 notes in 0:01.75.
+
+      """
+  })
+}
+
+test "a head seeks though no note is left, at its highest pitch if it reaches none of the chord"
+    with scenarios {
+  song = "tempo 60\na: p C2:2\nb: ff r:2 F4:2\n"
+  motors = "low floppy C2 E2 158 30\nhigh scanner C4 C5 3500 30\n"
+  with_tool(() => {
+    expect report_with_cues(song, motors) == """
+        start      end  motor  cue   pitch  steps
+      0:00.00  0:02.00  low    play  C2       131
+      0:02.00  0:04.00  high   play  F4       699
+      0:02.00  0:02.33  low    seek  E2        28
+
+      motor  notes  seeks  clicks  head position
+      low        1      1       1  ▁▂▂▂▂▃▃▃▃▄▄▄▄▅▅▅▅▆▆▆▇▇▇▇████████████████████
+      high       1      0       0  ▁▁▁▁▁▁▁▁▁▁▁▁▁▁▁▁▁▁▁▁▁▁▁▁▁▁▁▁▁▂▂▂▂▂▂▂▂▂▂▂▂▂▂▂
+
+      Played 2 of 2 notes in 0:04.00.
+
+      """
+  })
+}
+
+test "--parts shows a stand-in for a name that's empty or begins with a byte order mark"
+    with scenarios {
+  with_tool(() => {
+    write_file("song", "\u{feff}# A song\r\ntune: E4 F#4 # sharp\r\n: C4\r\n\u{feff}tune: G4\r\n")
+    expect run_command("song --parts") == CommandResult {
+      stdout: """
+        tune # 2 notes, E4 to F#4
+        2~ # 1 note, C4 to C4
+        3~\u{feff}tune # 1 note, G4 to G4
+
+        """,
+    }
+  })
+}
+
+test "a mistake in a score names its line, counting blank ones" with scenarios {
+  with_tool(() => {
+    write_file("song", "tempo 90\n\ntune: C4:1/3 D4:1/11\n")
+    expect run_command("song") == CommandResult {
+      exit_code: 1,
+      stderr: "orchestra: song: line 3: expected a multiple of 1/20160 of a beat, but found '1/11'\n",
+    }
+  })
+}
+
+test "a mistake in a shelf names its line" with scenarios {
+  with_tool(() => {
+    write_file("song", "tune: C4\n")
+    write_file("shelf", "a floppy C1 A4 80 30\na disc C4 C7 520 20\n")
+    expect run_command("song --shelf shelf") == CommandResult {
+      exit_code: 1,
+      stderr: "orchestra: shelf: line 2: two motors are named a\n",
+    }
+  })
+}
+
+test "a chart can't go below the audio, as if that were a folder" with scenarios {
+  with_tool(() => {
+    result = run_command("tune --audio new --chart new/x")
+    expect result.exit_code == 2 and result.stderr.contains("would overwrite")
+    expect read_file_bytes("new") is none
+    expect run_command("tune --audio new/x --chart new").stderr.contains("no such file or folder")
+  })
+}
