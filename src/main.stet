@@ -1,10 +1,10 @@
-// The command line, and all the reading and writing of files.
+// The command: its options, and what it does with them. Only this module may use files, so the
+// other code that does is in its parts.
+part saving
+
 import cli
 import io
-import sockets
 import system
-import tasks
-import unix { SignalKind }
 import ./arrangement
 import ./arranger { Tally }
 import ./chart
@@ -143,47 +143,6 @@ fn perform(motors: [Motor], cues: [Cue], end: Tick, audio: cli.FileOrDash?) -> T
   var trail: Trail? = none
   save(target, write => { trail = performance.record(motors, cues, end, write) })
   trail else panic("a save that succeeds has run the performance")
-}
-
-// A signal ends the program at once, except while a file is unfinished. Then it cancels the save,
-// which removes that file. Neither a time limit nor a second signal can cut the removal short.
-fn save(output: cli.FileOrDash, fill: fn(fn([u8]) fails io.Error) fails io.Error) {
-  path = output.path() else return io.with_stdout(fill)
-
-  // A pipe leaves nothing behind, and a write to it may block for ever.
-  if io.stat(path) is some(stat) and stat.kind is not :file { return io.save_or_print(path, fill) }
-
-  sockets.receive_signals(stop_signals(), signals => {
-    (failure, received) = tasks.race(() => save_until_canceled(path, fill), () => signals.next())
-    quit_if_signaled(received else signals.next(wait: 0s))
-    if failure is some(e) { fail e }
-  })
-}
-
-// It returns its failure, as a side of a race has to.
-fn save_until_canceled(path: Path, fill: fn(fn([u8]) fails io.Error) fails io.Error) -> io.Error? {
-  io.save_or_print(path, write => fill(block => {
-    // A write doesn't notice by itself that it has been canceled.
-    if not tasks.yield_now() { fail io.error(path, :canceled) }
-    write(block)
-  })) catch e {
-    return e
-  }
-
-  none
-}
-
-// A queue would catch even those that the program was started to ignore, as by a script's `&`.
-fn stop_signals() -> List<SignalKind> {
-  :held(level, heeded) = Signals.catch([:int, :term, :hup], mutes: false, ms: 0) else return []
-  quit_if_signaled(Signals.release(level, failed: false))
-  heeded
-}
-
-fn quit_if_signaled(received: SignalKind?) {
-  signal = received else return
-  Signals.exit_with_signal(signal)
-  tasks.quit(signal.exit_code())
 }
 
 fn load<T: Owned>(file: cli.File, parse: fn([u8]) -> T fails Mistake) -> T {
