@@ -1,6 +1,6 @@
 // The command: its options, and what it does with them. Only this module may use files, so the
 // other code that does is in its parts.
-part saving
+part overwrites, saving
 
 import cli
 import io
@@ -130,12 +130,6 @@ fn play(options: Options, motors: [Motor], score: Score, tallies: [Tally]?) {
   }
 }
 
-fn is_stdout(output: cli.FileOrDash?) -> Bool {
-  file = output else return false
-  path = file.path() else return true
-  path.text() == "/dev/stdout" or io.is_same_file(path, "/dev/stdout")
-}
-
 fn perform(motors: [Motor], cues: [Cue], end: Tick, audio: cli.FileOrDash?) -> Trail {
   proved require rules.are_kept(motors, cues, end)
 
@@ -148,35 +142,4 @@ fn perform(motors: [Motor], cues: [Cue], end: Tick, audio: cli.FileOrDash?) -> T
 fn load<T: Owned>(file: cli.File, parse: fn([u8]) -> T fails Mistake) -> T {
   bytes = io.read(file.path())
   parse(bytes) catch e { fail Mistake { message: "{file.text()}: {e.message}" } }
-}
-
-fn refuse_overwrites(options: Options) {
-  if is_stdout(options.audio) and is_stdout(options.chart) {
-    fail cli.invalid("orchestra", "the audio and the chart can't both go to standard output")
-  }
-
-  var inputs: List<Path> = [options.score.path()]
-  if options.shelf is some(file) { inputs.push(file.path()) }
-  if options.arrange is some(file) { inputs.push(file.path()) }
-  outputs = [options.audio, options.chart].filter_map(output => path_to_compare(try output))
-  if outputs.any(output => inputs.any(input => io.is_same_file(output, input)))
-      or (outputs is [first, second] and would_be_one_file(second, first)) {
-    fail cli.invalid("orchestra", "an output would overwrite another of the files")
-  }
-}
-
-// A terminal or a socket may be both standard input and standard output, and loses nothing by it.
-fn path_to_compare(output: cli.FileOrDash) -> Path? {
-  if output.path() is some(path) { return path }
-  if io.stat("/dev/stdout")?.kind == :file { "/dev/stdout" } else { none }
-}
-
-// Only is_within can tell that two names are the same before either file exists. But it goes by
-// their places in the folders, and a pipe has none.
-fn would_be_one_file(first: Path, second: Path) -> Bool {
-  if io.stat(first) is not none or io.stat(second) is not none {
-    io.is_same_file(first, second)
-  } else {
-    io.is_within(first, second)
-  }
 }
