@@ -1,6 +1,5 @@
-import ./performance
 import ./planner
-import ./samples { Concert, concert_end, motor_of }
+import ./samples { Concert, concert_end, motor_of, trail_of }
 import ./trail { Column }
 
 test "a lane shows rests, notes, seeks and clicks where they happened" {
@@ -59,7 +58,7 @@ test "each cue is an unbroken line in its color, and all the rest is idle" (
 ) {
   motors = concert.motors()
   cues = planner.plan(motors, concert.notes()).schedule.cues
-  trail = performance.mime(motors, cues, concert_end * (1 + Int(silence)))
+  trail = trail_of(motors, cues, concert_end * (1 + Int(silence)))
   for at, motor in motors {
     own = cues.filter(cue => cue.motor == at)
     purposes: List<Purpose?> = List.filled_by(trail.column_count, x => {

@@ -133,10 +133,16 @@ fn play(options: Options, motors: [Motor], score: Score, tallies: [Tally]?) {
 fn perform(motors: [Motor], cues: [Cue], end: Tick, audio: cli.FileOrDash?) -> Trail {
   proved require rules.are_kept(motors, cues, end)
 
-  target = audio else return performance.mime(motors, cues, end)
-  var trail: Trail? = none
-  save(target, write => { trail = performance.record(motors, cues, end, write) })
-  trail else panic("a save that succeeds has run the performance")
+  // The trail is that of a whole performance, whether or not it was recorded.
+  claim if succeeds { timer.Timer.finish called }
+
+  var trail = Trail(motors.size, cues, end)
+  match audio {
+    some(file) => save(file, write => performance.record(motors, cues, end, edit trail, write))
+    none => performance.mime(motors, cues, end, edit trail)
+  }
+
+  trail
 }
 
 fn load<T: Owned>(file: cli.File, parse: fn([u8]) -> T fails Mistake) -> T {

@@ -1,7 +1,6 @@
-import ./performance
 import ./pitch { Pitch }
 import ./planner
-import ./samples { motor_of, note_at, steps_of }
+import ./samples { levels_in, motor_of, note_at, recording_of, steps_of }
 import ./schedule { Cue, Purpose }
 import ./score { Loudness }
 import ./shelf
@@ -17,7 +16,7 @@ fn heard(motors: [Motor], steps: [Step]) -> List<Int> {
   for step in steps { mixer.add(step) }
   for _ in 0..2 {
     mixer.drain(edit block)
-    levels.append(block.load_le16s(sample => Int(i16.wrap(sample))))
+    levels.append(levels_in(block))
   }
 
   levels
@@ -95,23 +94,20 @@ test "the recording is the plain mix of every step, on each motor's own sounds" 
 
   cues = planner.plan(motors, notes).schedule.cues
   expect cues.any(cue => cue.purpose is :seek)
-  var audio = List<u8>()
-  _ = performance.record(motors, cues, 27_200, bytes => audio.extend(bytes))
-  levels = audio[44..].load_le16s(sample => F64(i16.wrap(sample)))
+  levels = recording_of(motors, cues, 27_200)
   expected = plain_mix(motors, steps_of(motors, cues), 27_200 + click_ticks)
   expect levels.size == expected.size
 
   // A sample is cut to a whole number, and is added up in 32-bit floats.
-  for at, level in levels { expect (level - expected[at]).abs() < 1.1 }
+  for at, level in levels { expect (F64(level) - expected[at]).abs() < 1.1 }
 }
 
 fn clickless(kind: Kind) -> Motor { Motor { ..motor_of(100), kind, click: 0 } }
 
 // The left channel of a recording that lasts up to that tick.
 fn left_channel(motor: Motor, cues: [Cue], end: Int) -> List<Int> {
-  var audio = List<u8>()
-  _ = performance.record([motor], cues, end, bytes => audio.extend(bytes))
-  List.filled_by(end + click_ticks, tick => Int(i16.wrap(audio.load_le16(44 + 4 * tick))))
+  levels = recording_of([motor], cues, end)
+  List.filled_by(end + click_ticks, tick => levels[2 * tick])
 }
 
 fn peak(levels: [Int]) -> Int {

@@ -1,4 +1,4 @@
-// Runs the timer from the first cue to the last.
+// Runs the timer from the first cue to the last, and adds each step to a trail.
 import ./mixer { Mixer, block_ticks, bytes_per_tick }
 import ./rules
 import ./schedule { Cue }
@@ -10,22 +10,27 @@ import ./trail { Trail }
 import ./wav
 
 // Moves the heads without making any sound.
-pub fn mime(motors: [Motor], cues: [Cue], end: Tick) -> Trail {
+pub fn mime(motors: [Motor], cues: [Cue], end: Tick, edit trail: Trail) {
   proved require rules.are_kept(motors, cues, end)
 
-  var timer = Timer(motors, cues), trail = Trail(motors.size, cues, end)
+  var timer = Timer(motors, cues)
   timer.run(end, step => trail.add(step))
   timer.finish()
-  trail
 }
 
 // Passes a WAV file to `write`, a block at a time, so a long score takes no more memory.
-pub fn record<E>(motors: [Motor], cues: [Cue], end: Tick, write: fn([u8]) fails E) -> Trail {
+pub fn record<E>(
+  motors: [Motor],
+  cues: [Cue],
+  end: Tick,
+  edit trail: Trail,
+  write: fn([u8]) fails E,
+) {
   proved require rules.are_kept(motors, cues, end)
 
   length = end + click_ticks  // The last step has time to die away.
   write(wav.header(length))
-  var timer = Timer(motors, cues), mixer = Mixer(motors), trail = Trail(motors.size, cues, end)
+  var timer = Timer(motors, cues), mixer = Mixer(motors)
   var block = List.filled(block_ticks * bytes_per_tick, u8(0))
   for start in 0..length by block_ticks {
     count = min(block_ticks, length - start)
@@ -39,5 +44,4 @@ pub fn record<E>(motors: [Motor], cues: [Cue], end: Tick, write: fn([u8]) fails 
   }
 
   timer.finish()
-  trail
 }

@@ -3,7 +3,9 @@
 import random
 import ./notation
 import ./planner { Cut }
-import ./samples { Concert, concert_end, concert_parts, motor_of, naming, note_at, steps_of }
+import ./samples {
+  Concert, concert_end, concert_parts, motor_of, naming, note_at, recording_of, steps_of,
+}
 import ./score { Note }
 import ./shelf
 import ./timer { Step }
@@ -227,13 +229,6 @@ test "so does the demo, and none of it is left out" {
   expect plan.left_out == [] and plan.schedule.cues.any(cue => cue.purpose is :seek)
 }
 
-// The left and right samples of each tick, as one number.
-fn recorded(motors: [Motor], cues: [Cue]) -> List<u32> {
-  var audio = List<u8>()
-  _ = record(motors, cues, concert_end, bytes => audio.extend(bytes))
-  List.filled_by(concert_end + click_ticks, tick => audio.load_le32(44 + 4 * tick))
-}
-
 // Goes by the positions alone, and not by what the steps say of themselves.
 fn reversal_ticks(motors: [Motor], cues: [Cue], motor: Size) -> List<Int> {
   var position = 0, direction = 1, reversals = List<Int>()
@@ -250,7 +245,8 @@ test "a note that's cut sounds just as if it had been written shorter" {
   (held, cause) = (Note { ..note_at(0, 2500), rank: 1 }, note_at(1000, 1200, pitch: 50))
   cut = planner.plan(motors, [held, cause]).schedule.cues
   shorter = planner.plan(motors, [note_at(0, 1000), cause]).schedule.cues
-  expect cut[0].is_cut() and recorded(motors, cut) == recorded(motors, shorter)
+  expect cut[0].is_cut()
+  expect recording_of(motors, cut, concert_end) == recording_of(motors, shorter, concert_end)
 }
 
 test "a motor's click is heard in the audio at each of its reversals, and nowhere else" {
@@ -262,11 +258,16 @@ test "a motor's click is heard in the audio at each of its reversals, and nowher
   motor = each(0, 1)
   var muffled = copy motors
   muffled[motor].click = 0
-  (with_clicks, without) = (recorded(motors, cues), recorded(muffled, cues))
+  with_clicks = recording_of(motors, cues, concert_end)
+  without = recording_of(muffled, cues, concert_end)
   reversals = reversal_ticks(motors, cues, motor)
   expect reversals.size >= 4
-  for tick in reversals { expect with_clicks[tick..][..4] != without[tick..][..4] }
-  for tick, samples in with_clicks {
-    if samples != without[tick] { expect reversals.any(at => at <= tick < at + click_ticks) }
+  for tick in reversals {
+    expect with_clicks[2 * tick..][..8] != without[2 * tick..][..8]
+  }
+
+  for sample, level in with_clicks {
+    tick = sample / 2
+    if level != without[sample] { expect reversals.any(at => at <= tick < at + click_ticks) }
   }
 }

@@ -1,12 +1,15 @@
 // Values that several modules' tests build.
 import ./head { Head, Travel }
+import ./performance
 import ./pitch { Pitch, Range }
 import ./player { Player }
 import ./schedule { Cue }
 import ./score { Dynamic, Note }
 import ./shelf { Motor }
-import ./ticks
+import ./ticks { Tick }
+import ./timbre
 import ./timer { Step, Timer }
+import ./trail { Trail }
 
 // Times are in milliseconds. The default pitch is A2, which takes 110 steps a second.
 pub fn note_at(start: Int, end: Int, pitch: Pitch = 45) -> Note {
@@ -29,6 +32,22 @@ pub fn steps_of(motors: [Motor], cues: [Cue]) -> List<Step> {
   timer.run(ticks.max_tick, step => steps.push(step))
   steps
 }
+
+pub fn trail_of(motors: [Motor], cues: [Cue], end: Tick) -> Trail {
+  var trail = Trail(motors.size, cues, end)
+  performance.mime(motors, cues, end, edit trail)
+  trail
+}
+
+// The samples of a recording's left and right channels, in turn.
+pub fn recording_of(motors: [Motor], cues: [Cue], end: Tick) -> List<Int> {
+  var trail = Trail(motors.size, cues, end), audio = List<u8>()
+  performance.record(motors, cues, end, edit trail, bytes => audio.extend(bytes))
+  expect audio.size == 44 + 4 * (end + timbre.click_ticks)
+  levels_in(audio[44..])
+}
+
+pub fn levels_in(bytes: [u8]) -> List<Int> { bytes.load_le16s(sample => Int(i16.wrap(sample))) }
 
 // Generated concerts. The numbers are small, so that notes often collide and tracks run out.
 type Small = Int where 0 <= it < 12

@@ -1,6 +1,5 @@
-import ./performance
 import ./planner
-import ./samples { Concert, concert_end, note_at, steps_of }
+import ./samples { Concert, concert_end, note_at, steps_of, trail_of }
 
 test "a column keeps the extremes of a bounce, and a still head stays where it was" {
   cue = Cue { motor: 0, note: note_at(0, 250), turns: false }
@@ -44,7 +43,7 @@ fn plain_column(steps: [Step]) -> Column? {
 test "each column sums up the steps that were taken in it" (concert: Concert, silence: u8) {
   motors = concert.motors()
   cues = planner.plan(motors, concert.notes()).schedule.cues
-  trail = performance.mime(motors, cues, concert_end * (1 + Int(silence)))
+  trail = trail_of(motors, cues, concert_end * (1 + Int(silence)))
   all_steps = steps_of(motors, cues)
   for motor, lane in trail.lanes {
     steps = all_steps.filter(step => step.cue.motor == motor)
