@@ -6,13 +6,13 @@ import cli
 import io
 import system
 import ./arrangement
-import ./arranger { Tally }
+import ./arranger
 import ./chart
 import ./lines { Mistake }
 import ./midi
 import ./notation
 import ./performance
-import ./planner
+import ./planner { Plan }
 import ./report
 import ./rules
 import ./schedule { Cue }
@@ -96,14 +96,17 @@ fn run(options: Options) {
     none => shelf.parse(shelf.standard)
   }
 
-  file = options.arrange else return play(options, motors, written, none)
-  treatments = load(file, bytes => arrangement.parse(bytes, written, motors))
-  arranged = arranger.arrange(written, treatments, motors)
-  play(options, motors, arranged.score, arranged.tallies)
+  if options.arrange is some(file) {
+    treatments = load(file, bytes => arrangement.parse(bytes, written, motors))
+    arranged = arranger.arrange(written, treatments, motors)
+    play(options, motors, arranged.score, plan => report.arranged_summary(motors, arranged, plan))
+  } else {
+    play(options, motors, written, plan => report.summary(motors, written, plan))
+  }
 }
 
-// There are tallies if the score has been arranged.
-fn play(options: Options, motors: [Motor], score: Score, tallies: [Tally]?) {
+// `summarize` gives the end of the report, which says what became of the notes.
+fn play(options: Options, motors: [Motor], score: Score, summarize: fn(Plan) -> Text) {
   // The timer gets the same motors, and every cue of the plan.
   claim before timer.Timer.new(played, given) {
     any planner.plan(planned, _) returned made { played == planned and given == made.schedule.cues }
@@ -112,6 +115,7 @@ fn play(options: Options, motors: [Motor], score: Score, tallies: [Tally]?) {
   is_stdout_taken = is_stdout(options.audio) or is_stdout(options.chart)
   plan = planner.plan(motors, score.notes)
   cues = plan.schedule.cues
+  prove plan.is_over_by(score.end)
   trail = perform(motors, cues, score.end, options.audio)
   if options.chart is some(file) {
     refuse_overwrites(options)  // A link that led nowhere may now lead to the audio.
@@ -121,8 +125,7 @@ fn play(options: Options, motors: [Motor], score: Score, tallies: [Tally]?) {
 
   var text = if options.cues { report.cue_sheet(motors, cues) + "\n" } else { "" }
   text.add(report.motor_table(motors, cues, trail) + "\n")
-  if tallies is some(by_part) { text.add(report.part_table(score, by_part, plan) + "\n") }
-  text.add(report.summary(motors, score, plan, names_parts: tallies is not none))
+  text.add(summarize(plan))
   if is_stdout_taken {
     io.print_error(text.trim_end())
   } else {

@@ -148,7 +148,7 @@ spec fn Plan.mentions(self, written: Note) -> Int {
   @left_out.count(note => note == written) + @schedule.times_played(written)
 }
 
-spec fn Plan.is_over_by(self, end: Int) -> Bool {
+pub spec fn Plan.is_over_by(self, end: Int) -> Bool {
   @sounding.all(note => note.end <= end) and @schedule.cues.all(cue => cue.note.end <= end)
 }
 

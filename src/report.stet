@@ -1,6 +1,6 @@
 // What's printed on the terminal.
 import unicode
-import ./arranger { Tally }
+import ./arranger { Arranged }
 import ./pitch { name_of }
 import ./planner { Plan }
 import ./schedule { Cue }
@@ -74,7 +74,16 @@ fn sparkline(motor: Motor, lane: Lane) -> Text {
   line
 }
 
-pub fn part_table(score: Score, tallies: [Tally], plan: Plan) -> Text {
+pub fn summary(motors: [Motor], score: Score, plan: Plan) -> Text {
+  fates(motors, score, plan, names_parts: false)
+}
+
+pub fn arranged_summary(motors: [Motor], arranged: Arranged, plan: Plan) -> Text {
+  part_table(arranged, plan) + "\n" + fates(motors, arranged.score, plan, names_parts: true)
+}
+
+fn part_table(arranged: Arranged, plan: Plan) -> Text {
+  Arranged { score, tallies } = arranged
   cuts = count_by_part(plan.cuts.map(cut => cut.note), tallies.size)
   left_out = count_by_part(plan.left_out, tallies.size)
   var rows: List<List<Text>> = [["part", "notes", "dropped", "folded", "cut", "left out"]]
@@ -86,7 +95,8 @@ pub fn part_table(score: Score, tallies: [Tally], plan: Plan) -> Text {
   unicode.format_table(rows, [:left, :right, :right, :right, :right, :right])
 }
 
-pub fn summary(motors: [Motor], score: Score, plan: Plan, names_parts: Bool) -> Text {
+// A line for each note that was left out or cut, and then a count of those that were played.
+fn fates(motors: [Motor], score: Score, plan: Plan, names_parts: Bool) -> Text {
   var text = ""
   for note in plan.left_out {
     text.add("Left out {name_of(note.pitch)}")
