@@ -1,7 +1,7 @@
 // An SVG chart of every head's position. Each motor has a lane, whose height is its whole travel.
 import markup
+import ./passages { Passage }
 import ./pitch { name_of }
-import ./planner { Passage }
 import ./schedule { Purpose }
 import ./shelf { Motor }
 import ./ticks { clock_text, ticks_per_second }

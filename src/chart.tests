@@ -26,8 +26,8 @@ test "the time axis reaches the end of the longest score" {
 }
 
 test "a loud passage shades every column that it touches" {
-  picture = svg([], Trail(0, [], 12_000), [Passage { start: 19, end: 31 }])
-  expect picture.contains("<rect x=\"{left + 1}\" y=\"56\" width=\"3\" ")
+  picture = svg([], Trail(0, [], 12_000), [Passage { start: 19, end: 4831 }])
+  expect picture.contains("<rect x=\"{left + 1}\" y=\"56\" width=\"483\" ")
 }
 
 // The column at which each unbroken line of a path begins, and the one before which it ends.

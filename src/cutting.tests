@@ -1,3 +1,4 @@
+import ./passages { Passage }
 import ./planner { Cut }
 import ./samples { motor_of, naming, note_at }
 
@@ -59,5 +60,5 @@ test "a cut note keeps the direction that its whole length called for, and doesn
 test "a loud passage ends when its note is cut" {
   loud = Note { ..ranked(1, note_at(0, 3000)), loudness: 127 }
   expect planner.plan([motor_of(900)], [loud, short_note]).loud_passages()
-    == [planner.Passage { start: 0, end: short_note.start }]
+    == [Passage { start: 0, end: short_note.start }]
 }

@@ -1,68 +1,23 @@
 // Turns a score into cues for the motors.
 import ./cutting
 import ./lookahead
+import ./passages { Burst, Bursts, Passage }
 import ./rules
 import ./schedule { Cue, Schedule }
 import ./score { Note, is_loud }
 import ./seating { Seating }
 import ./seeking { Cover }
 import ./shelf { Motor }
-import ./ticks { Tick, max_tick, ticks_per_second }
-
-pub data Passage { start: Tick, end: Tick } where start < end
-
-// A shorter burst, as where two notes of a legato overlap, hides nothing.
-fn Passage.is_long_enough(self) -> Bool { @end - @start >= ticks_per_second / 10 }
+import ./ticks { Tick, max_tick }
 
 // A note that lost its motor, and the note of a higher part that took it.
 pub data Cut { note: Note, cause: Note }
-
-spec fn is_within(passages: [Passage], tick: Int) -> Bool {
-  any passage in passages { passage.start <= tick < passage.end }
-}
-
-// Whether the note is inside one of these that's long enough.
-spec fn is_hidden(passages: [Passage], note: Note) -> Bool {
-  any passage in passages {
-    passage.is_long_enough() and passage.start <= note.start and note.end <= passage.end
-  }
-}
-
-spec fn are_apart(passages: [Passage]) -> Bool {
-  every later in 0..passages.size {
-    every earlier in 0..later { passages[earlier].end < passages[later].start }
-  }
-}
-
-// The stretches that are long enough cover just the ticks that the rules put in a passage.
-proof fn long_stretches_are_passages(loud: [Passage], cues: [Cue]) {
-  require are_apart(loud)
-  require every tick in 0..max_tick { is_within(loud, tick) == rules.is_loud_at(cues, tick) }
-  claim every tick in 0..max_tick {
-    rules.is_in_passage(cues, tick) == any passage in loud {
-      passage.is_long_enough() and passage.start <= tick < passage.end
-    }
-  }
-
-  // A tenth of a second that's loud can't run past the end of a stretch.
-  prove every passage in loud { not is_within(loud, passage.end) }
-
-  // Each tick of a long stretch is in the tenth that it begins, or else in the stretch's last.
-  prove every passage in loud {
-    every tick in passage.start..passage.end {
-      if passage.is_long_enough() { rules.is_in_passage(cues, tick) }
-    }
-  } by {
-    spec start = min(tick, passage.end - 4800)
-    prove if passage.is_long_enough() { rules.is_loud_during(cues, start, start + 4800) }
-  }
-}
 
 pub type Plan {
   pub readonly schedule: Schedule,
   pub readonly left_out: List<Note> = [],
   pub readonly cuts: List<Cut> = [],
-  loud: List<Passage> = [],   // Wherever it has been loud, however briefly.
+  bursts: Bursts = Bursts(),
   now: Tick = 0,              // How far the planning has got.
   sounding: List<Note> = [],  // The notes that are being played then.
 }
@@ -85,14 +40,14 @@ pub type Plan {
       == @schedule.cues.count(cue => cue.is_cut() and cue.uncut() == note)
   }
 
-  // Each stretch of loud music is listed whole, and each seek is inside one that's long enough.
+  // The bursts are just where it has been loud so far, and each seek is inside a passage.
   claim every tick in 0..max_tick {
-    is_within(@loud, tick) == (tick < @now and rules.is_loud_at(@schedule.cues, tick))
+    @bursts.include(tick) == (tick < @now and rules.is_loud_at(@schedule.cues, tick))
   }
 
-  claim are_apart(@loud) and @loud.all(passage => passage.end <= @now)
+  claim @bursts.are_over_by(@now)
   claim every cue in @schedule.cues {
-    if cue.purpose is :seek { is_hidden(@loud, cue.note) }
+    if cue.purpose is :seek { @bursts.hide(cue.note) }
   }
 
 pub fn plan(motors: [Motor], notes: [Note]) -> Plan {
@@ -111,7 +66,8 @@ pub fn plan(motors: [Motor], notes: [Note]) -> Plan {
 
   // The chart shades the whole of each loud passage, and no shorter burst.
   claim every tick in 0..max_tick {
-    is_within(result.loud_passages(), tick) == rules.is_in_passage(result.schedule.cues, tick)
+    passages.is_within(result.loud_passages(), tick)
+      == rules.is_in_passage(result.schedule.cues, tick)
   }
 
   // In a chord, the highest part chooses first, then the longest note, and then the highest.
@@ -136,13 +92,11 @@ pub fn plan(motors: [Motor], notes: [Note]) -> Plan {
   }
 
   planned.advance(max_tick, [])
-  proof long_stretches_are_passages(planned.loud, planned.schedule.cues)
+  proof passages.agree_with_rules(planned.bursts, planned.schedule.cues)
   planned
 }
 
-pub fn Plan.loud_passages(self) -> List<Passage> {
-  @loud.filter(passage => passage.is_long_enough())
-}
+pub fn Plan.loud_passages(self) -> List<Passage> { @bursts.passages() }
 
 spec fn Plan.mentions(self, written: Note) -> Int {
   @left_out.count(note => note == written) + @schedule.times_played(written)
@@ -175,8 +129,8 @@ fn Plan.advance(edit self, until: Tick, remaining: [Note]) {
     end = min(until, @sounding.map(note => note.end).min() else until)
     prove every tick in @now..end { rules.is_loud_at(@schedule.cues, tick) == is_loud(@sounding) }
     if is_loud(@sounding) {
-      passage = extend_passages(edit @loud, Passage { start: @now, end })
-      if passage.is_long_enough() {
+      burst = @bursts.extend(Burst { start: @now, end })
+      if burst.is_passage() {
         cover = Cover { start: @now, end, sounding: @sounding }
 
         // This is the heads' only chance under this cover, so they look ahead from its end.
@@ -187,21 +141,6 @@ fn Plan.advance(edit self, until: Tick, remaining: [Note]) {
     @sounding.retain(note => note.end > end)
     @now = end
   }
-}
-
-// Returns the passage that `next` is now the end of.
-fn extend_passages(edit passages: List<Passage>, next: Passage) -> Passage {
-  claim every tick in 0..max_tick {
-    is_within(passages, tick) == (is_within(old passages, tick) or next.start <= tick < next.end)
-  }
-
-  if edit passages.last() is some(last) and last.end == next.start {
-    last.end = next.end
-  } else {
-    passages.push(next)
-  }
-
-  passages[passages.size - 1]
 }
 
 fn Plan.assign(edit self, note: Note, upcoming: [Note], edit seating: Seating) {

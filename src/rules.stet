@@ -159,10 +159,13 @@ pub spec fn seeks_are_in_passages(cues: [Cue]) -> Bool {
   }
 }
 
+pub const tenth_of_a_second = ticks_per_second / 10
+
 // Whether that tick is part of a tenth of a second that's loud all through.
 pub spec fn is_in_passage(cues: [Cue], tick: Int) -> Bool {
-  any start in 0..=max_tick - 4800 {
-    start <= tick < start + 4800 and is_loud_during(cues, start, start + 4800)
+  any start in 0..=max_tick - tenth_of_a_second {
+    end = start + tenth_of_a_second
+    start <= tick < end and is_loud_during(cues, start, end)
   }
 }
 

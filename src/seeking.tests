@@ -1,5 +1,6 @@
 import ./notation
-import ./planner { Passage }
+import ./passages { Passage }
+import ./planner
 import ./samples { motor_of, note_at, steps_of }
 import ./score { Dynamic }
 import ./shelf { Motor }
