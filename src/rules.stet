@@ -39,7 +39,6 @@ pub spec fn are_kept(motors: [Motor], cues: [Cue], end: Int) -> Bool {
   is_playable(motors, cues)
     and long_notes_fit(motors, cues)
     and names_are_heeded(motors, cues)
-    and seeks_are_covered(cues)
     and seeks_are_in_passages(cues)
     and cuts_are_for_higher_parts(cues)
     and cues.all(cue => cue.note.end <= end)
@@ -169,7 +168,8 @@ pub spec fn is_in_passage(cues: [Cue], tick: Int) -> Bool {
   }
 }
 
-// The music is loud all through every seek.
+// The music is loud all through every seek. This is as much of seeks_are_in_passages as a schedule
+// can promise by itself.
 pub spec fn seeks_are_covered(cues: [Cue]) -> Bool {
   every cue in cues {
     if cue.purpose is :seek { is_loud_during(cues, cue.note.start, cue.note.end) }

@@ -1,7 +1,7 @@
 // Repositions idle heads while the music is loud enough to hide them.
 //
 // A seek runs to the nearer end of the track and one step back. That gets the click over with, and
-// leaves the whole track ahead.
+// leaves one step less than the whole track ahead.
 import ./phase
 import ./pitch { Pitch, Range, rate_of }
 import ./player { Player }
