@@ -14,7 +14,7 @@ pub fn window(remaining: [Note], now: Tick) -> [Note] {
   nearest[..nearest.count(note => note.start <= now + max_ticks)]
 }
 
-// It has to be this note's turn in the seating.
+// The note has to be the next in the seating's chord, and this is its turn.
 pub fn choose_motor(
   players: [Player],
   note: Note,
@@ -25,8 +25,11 @@ pub fn choose_motor(
   claim if result is some(motor) { may_play(players, motor, note) }
   claim if result is some(motor) { not slights_name(players, motor, note) }
 
-  // A name can't send a long note to a motor that fits it worse than another.
+  seating.begin_turn()
   allowed = allowed_motors(players, note)
+  if allowed.is_empty() { return none }
+
+  // A name can't send a long note to a motor that fits it worse than another.
   if note.named_motor is some(named) and allowed.has(named) {
     seating.insist(named)
     return named
@@ -36,7 +39,6 @@ pub fn choose_motor(
 
   // The upcoming notes can't want more than one motor each, so one more leaves a real choice.
   shortlist = seating.offer(ranked, upcoming.size + 1)
-  if ranked.is_empty() { return none }
   var best = shortlist.first() else panic("a note can always keep the motor that it was seated on")
   var least = forecast(players, best, note, upcoming)
   for motor in shortlist[1..] {

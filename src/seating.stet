@@ -11,7 +11,7 @@ data Seat { at: Size, fit: Fit }
 pub type Seating {
   players: List<Player>,
   chord: List<Note>,
-  turn: Size = 0,      // Which note chooses next.
+  turns_begun: Size = 0,
   seats: List<Seat?>,  // One for each motor.
   asked: List<Bool>,   // The motors that have been asked to make room since a seat last changed.
 }
@@ -38,16 +38,21 @@ pub fn Seating.new(players: [Player], chord: [Note]) -> Seating {
   seating
 }
 
-// Begins the next note's turn. Returns the first few of these motors that the rest can do without.
+// Each note of the chord has a turn, even if no motor is left for it. It gives up its own seat, and
+// may then `settle` or `insist` on a motor.
+pub fn Seating.begin_turn(edit self) {
+  for edit seat in @seats {
+    if seat?.at == @turns_begun { seat = none }
+  }
+
+  @turns_begun += 1
+  @asked.fill(false)
+}
+
+// Returns the first few of these motors that the rest of the chord can do without.
 pub fn Seating.offer(edit self, motors: [Size], count: Size) -> List<Size> {
   claim every motor in result { motors.has(motor) }
 
-  for edit seat in @seats {
-    if seat?.at == @turn { seat = none }
-  }
-
-  @turn += 1
-  @asked.fill(false)
   var spare = List<Size>()
   for motor in motors {
     if spare.size == count { break }
@@ -60,7 +65,7 @@ pub fn Seating.offer(edit self, motors: [Size], count: Size) -> List<Size> {
   spare
 }
 
-// Ends the turn of a note that has chosen one of the motors that it was offered.
+// Gives the note whose turn it is one of the motors that it was offered.
 pub fn Seating.settle(edit self, motor: Size) {
   if not @vacate(motor) {
     panic("the rest of the chord can do without a motor that was offered")
@@ -69,16 +74,16 @@ pub fn Seating.settle(edit self, motor: Size) {
   @occupy(motor)
 }
 
-// The whole turn of a note that takes this motor, whoever else needs it.
+// Gives it this motor, whoever else needs that.
 pub fn Seating.insist(edit self, motor: Size) {
-  is_spare = @offer([motor], 1).has(motor)
+  is_spare = @vacate(motor)
   @occupy(motor)
 
   // A promise is broken, so the rest share out the other motors afresh.
-  if not is_spare { self = Seating(@players, @chord[@turn..]) }
+  if not is_spare { self = Seating(@players, @chord[@turns_begun..]) }
 }
 
-fn Seating.occupy(edit self, motor: Size) { @players[motor].free_at = @chord[@turn - 1].end }
+fn Seating.occupy(edit self, motor: Size) { @players[motor].free_at = @chord[@turns_begun - 1].end }
 
 // Finds a vacant motor for the seat, or else makes one. If it can't, no note moves.
 fn Seating.place(edit self, seat: Seat) -> Bool {
