@@ -56,6 +56,6 @@ fn cost_of_taking(schedule: Schedule, motor: Size, note: Note) -> Cost? {
 
   playing = try schedule.note_on(motor, note.start)
   if playing.rank <= note.rank or not schedule.players[motor].range.has(note.pitch) { return none }
-  fit = if note.is_long() { Int(schedule.player_if_cut(motor, note.start).fit(note)) } else { 0 }
-  (-playing.rank, fit, playing.end)
+  fit = schedule.player_if_cut(motor, note.start).minded_fit(note)
+  (-playing.rank, Int(fit), playing.end)
 }

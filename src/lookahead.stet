@@ -51,6 +51,7 @@ pub fn choose_motor(
   best
 }
 
+// The free motors that reach the note and fit it best.
 fn allowed_motors(players: [Player], note: Note) -> List<Size> {
   claim result.is_empty() == players.all(player => not player.can_take(note))
   claim every motor in result { may_play(players, motor, note) }
@@ -58,12 +59,19 @@ fn allowed_motors(players: [Player], note: Note) -> List<Size> {
     if may_play(players, motor, note) { result.has(motor) }
   }
 
-  free = List
-    .filled_by(players.size, motor => Size(motor))
-    .filter(motor => players[motor].can_take(note))
-  if not note.is_long() { return free }
-  best = free.map(motor => Int(players[motor].fit(note))).min()
-  free.filter(motor => Int(players[motor].fit(note)) == best)
+  var allowed = List<Size>(), best = Fit.reversing
+  for motor, player in players {
+    if not player.can_take(note) { continue }
+    fit = player.minded_fit(note)
+    if Int(fit) < Int(best) {
+      best = fit
+      allowed.clear()
+    }
+
+    if fit == best { allowed.push(motor) }
+  }
+
+  allowed
 }
 
 type Preference = (Int, Bool, Int, Bool)
@@ -112,12 +120,10 @@ fn preferred_motor(players: [Player], note: Note) -> Int? {
 }
 
 fn rehearse(edit player: Player, note: Note, edit damage: Damage) {
-  if note.is_long() {
-    match player.fit(note) {
-      :straight => {}
-      :after_turning => damage.turned_long += 1
-      :reversing => damage.broken_long += 1
-    }
+  match player.minded_fit(note) {
+    :straight => {}
+    :after_turning => damage.turned_long += 1
+    :reversing => damage.broken_long += 1
   }
 
   damage.bounces += player.bounces(note)

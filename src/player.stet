@@ -26,6 +26,17 @@ pub fn Player.fit(self, note: Note) -> Fit {
   if note.steps() <= @head.turned().room() { :after_turning } else { :reversing }
 }
 
+// The fits that a note tells apart, from best to worst. Only a long note minds a reversal, so to a
+// short one every motor is as good as straight.
+pub fn minded_fits(note: Note) -> [Fit] {
+  if note.is_long() { Fit.all[..] } else { Fit.all[..1] }
+}
+
+// Which of those this motor would give it. This is the fit that counts in choosing a motor.
+pub fn Player.minded_fit(self, note: Note) -> Fit {
+  if minded_fits(note) is [only] { only } else { @fit(note) }
+}
+
 // A head turns round as a note begins only if that saves a reversal in the middle of it.
 pub fn Player.should_turn(self, note: Note) -> Bool {
   @head.turned().bounces(note.steps()) < @head.bounces(note.steps())

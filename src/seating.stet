@@ -2,7 +2,7 @@
 //
 // The notes are seated in turn, each with the best fit that's still possible. Earlier notes move
 // over to make room, as long as they fit just as well where they go.
-import ./player { Fit, Player }
+import ./player { Fit, Player, minded_fits }
 import ./score { Note }
 
 // A note's place in the chord, and the fit that it has been promised.
@@ -26,9 +26,8 @@ pub fn Seating.new(players: [Player], chord: [Note]) -> Seating {
   }
 
   for at, note in chord {
-    for fit in Fit.all {
-      // A short note is promised only a motor.
-      if (note.is_long() or fit is :reversing) and seating.place(Seat { at, fit }) {
+    for fit in minded_fits(note) {
+      if seating.place(Seat { at, fit }) {
         seating.asked.fill(false)
         break
       }
@@ -111,5 +110,5 @@ fn Seating.vacate(edit self, motor: Size) -> Bool {
 
 fn Seating.suits(self, motor: Size, seat: Seat) -> Bool {
   (player, note) = (@players[motor], @chord[seat.at])
-  player.can_take(note) and Int(player.fit(note)) <= Int(seat.fit)
+  player.can_take(note) and Int(player.minded_fit(note)) <= Int(seat.fit)
 }
