@@ -31,7 +31,7 @@ pub fn choose_motor(schedule: Schedule, note: Note) -> Size? {
       none => every other in 0..motor { not may_take(schedule, other, note) }
       some((chosen, least)) => may_take(schedule, chosen, note)
         and schedule.note_on(chosen, note.start) is some(cut)
-        and least.0 == -cut.rank
+        and least.importance == -cut.rank
         and every other in 0..motor {
           if may_take(schedule, other, note)
               and schedule.note_on(other, note.start) is some(spared) {
@@ -45,11 +45,18 @@ pub fn choose_motor(schedule: Schedule, note: Note) -> Size? {
     best = (motor, cost)
   }
 
-  (try best).0
+  (cheapest, _) = try best
+  cheapest
 }
 
-// Lower is better: the lowest part, then the best fit, and then the note that would end soonest.
-type Cost = (Int, Int, Int)
+// What it costs to cut a motor's note. These are compared in order, and lower is better.
+data Cost {
+  importance: Int,  // Of the cut note's part. It's the rank negated, since the highest rank is 0.
+  misfit: Int,      // The new note's Fit on that motor.
+  end: Int,         // When the cut note would have ended.
+}
+
+Cost is Ordered
 
 fn cost_of_taking(schedule: Schedule, motor: Size, note: Note) -> Cost? {
   claim (result is not none) == may_take(schedule, motor, note)
@@ -57,5 +64,5 @@ fn cost_of_taking(schedule: Schedule, motor: Size, note: Note) -> Cost? {
   playing = try schedule.note_on(motor, note.start)
   if playing.rank <= note.rank or not schedule.players[motor].range.has(note.pitch) { return none }
   fit = schedule.player_if_cut(motor, note.start).minded_fit(note)
-  (-playing.rank, Int(fit), playing.end)
+  Cost { importance: -playing.rank, misfit: Int(fit), end: playing.end }
 }

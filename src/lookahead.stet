@@ -35,15 +35,15 @@ pub fn choose_motor(
     return named
   }
 
-  ranked = allowed.sorted_by(motor => preference(players[motor], note))
+  by_preference = allowed.sorted_by(motor => preference(players[motor], note))
 
   // The upcoming notes can't want more than one motor each, so one more leaves a real choice.
-  shortlist = seating.offer(ranked, upcoming.size + 1)
+  shortlist = seating.offer(by_preference, upcoming.size + 1)
   var best = shortlist.first() else panic("a note can always keep the motor that it was seated on")
-  var least = forecast(players, best, note, upcoming)
+  var least = damage_of(players, best, note, upcoming)
   for motor in shortlist[1..] {
     if least == no_damage { break }
-    damage = forecast(players, motor, note, upcoming)
+    damage = damage_of(players, motor, note, upcoming)
     if damage < least { (best, least) = (motor, damage) }
   }
 
@@ -74,12 +74,26 @@ fn allowed_motors(players: [Player], note: Note) -> List<Size> {
   allowed
 }
 
-type Preference = (Int, Bool, Int, Bool)
+// How much a note would like a motor. These are compared in order, and lower is better.
+data Preference {
+  bounces: Int,
+  turns_long_note: Bool,
+  travel: Int,  // The shortest track that will do comes first, to save the long ones.
+  turns: Bool,
+}
 
-// Lower is better. The shortest track that will do comes first, to save the long ones.
+Preference is Ordered
+
+fn Preference.is_clean(self) -> Bool { @bounces == 0 and not @turns_long_note }
+
 fn preference(player: Player, note: Note) -> Preference {
   turns = player.should_turn(note)
-  (player.bounces(note), turns and note.is_long(), player.head.travel, turns)
+  Preference {
+    bounces: player.bounces(note),
+    turns_long_note: turns and note.is_long(),
+    travel: player.head.travel,
+    turns,
+  }
 }
 
 // What a choice costs the music. These are compared in order, so the worst comes first.
@@ -90,7 +104,7 @@ Damage is Ordered
 const no_damage = Damage {}
 
 // The damage if the note goes to this motor, and each upcoming one to the motor that it prefers.
-fn forecast(players: [Player], motor: Size, note: Note, upcoming: [Note]) -> Damage {
+fn damage_of(players: [Player], motor: Size, note: Note, upcoming: [Note]) -> Damage {
   var future = copy players, damage = no_damage
   rehearse(edit future[motor], note, edit damage)
   for next in upcoming {
@@ -104,19 +118,23 @@ fn forecast(players: [Player], motor: Size, note: Note, upcoming: [Note]) -> Dam
   damage
 }
 
-fn preferred_motor(players: [Player], note: Note) -> Int? {
-  var best: (Int, Preference)? = none
+fn preferred_motor(players: [Player], note: Note) -> Size? {
+  var best: (Size, Preference)? = none
   for motor, player in players {
     if not player.can_take(note) { continue }
 
-    // Once the note has a clean run, no longer track can win, so don't work out its rank.
-    if best is some((_, (0, false, travel, _))) and player.head.travel > travel { continue }
-    rank = preference(player, note)
-    if best is some((_, best_rank)) and best_rank <= rank { continue }
-    best = (motor, rank)
+    // Once the note has a clean run, no longer track can win, so don't work out its preference.
+    if best is some((_, least)) and least.is_clean() and player.head.travel > least.travel {
+      continue
+    }
+
+    candidate = preference(player, note)
+    if best is some((_, least)) and least <= candidate { continue }
+    best = (motor, candidate)
   }
 
-  (try best).0
+  (chosen, _) = try best
+  chosen
 }
 
 fn rehearse(edit player: Player, note: Note, edit damage: Damage) {
