@@ -61,6 +61,17 @@ fn allowed_motors(players: [Player], note: Note) -> List<Size> {
 
   var allowed = List<Size>(), best = Fit.reversing
   for motor, player in players {
+    invariant if allowed.is_empty() { best is :reversing }
+    invariant every kept in allowed {
+      kept < motor and players[kept].can_take(note) and players[kept].minded_fit(note) == best
+    }
+
+    invariant every seen in 0..motor {
+      if players[seen].can_take(note) {
+        Int(players[seen].minded_fit(note)) > Int(best) or allowed.has(seen)
+      }
+    }
+
     if not player.can_take(note) { continue }
     fit = player.minded_fit(note)
     if Int(fit) < Int(best) {
