@@ -1,8 +1,8 @@
 // These tests run the real main on a simulated machine.
-import codec
 import server/scenarios {
   CommandResult, check_all_or_nothing, read_file, read_file_bytes, run_command, write_file,
 }
+import ./midi { file_of }
 
 const pair = "small floppy C2 A4 80 30\nbig scanner C2 C6 2000 50 # a flatbed\n"
 const tune = "tempo 60\ntop: p A4:2 | C7:1/2 r\nbass: pp A2:1/2 A2 C#3+E3\n"
@@ -70,10 +70,8 @@ test "nothing else is mixed into an output that goes to standard output" with sc
 }
 
 test "a MIDI file is known by its contents, and its drums are reported" with scenarios {
-  header: [u8] = [0, 0, 0, 6, 0, 0, 0, 1, 0, 96]
-  track: [u8] = [0, 0, 0, 12, 0, 0x90, 60, 80, 0, 0x99, 36, 80, 96, 0xff, 0x2f, 0]
   with_tool(() => {
-    write_file("song", concat(["MThd", header, "MTrk", track]))
+    write_file("song", file_of(["00 90 3c50  00 99 2450  60 ff2f 00"], format: 0))
     expect run_command("song").stdout
       .ends_with("Left out 1 beat with no pitch or no length.\nPlayed 1 of 1 note in 0:00.50.\n")
   })
@@ -115,6 +113,18 @@ test "whatever fails, the audio is whole or isn't there" with scenarios {
   with_tool(() => check_all_or_nothing("empty --audio out.wav"))
 }
 
+data LanePaths { idle: Str, seeking: Str, playing: Str, clicks: Str }
+
+// The paths that a chart draws in that motor's lane.
+fn lane_of(motor: Str, picture: Str) -> LanePaths {
+  rest = picture.cut_text(">{motor}</text>").1 else panic("the motor has no lane")
+  [_, idle, seeking, playing, clicks] = rest.cut_text("</g>").0
+      .split_text(`<path d="`)
+      .map(path => path.cut('"').0)
+    else panic("a lane has four paths")
+  LanePaths { idle, seeking, playing, clicks }
+}
+
 // The bass goes out to 110 in the first second. In the second, under the one loud note, it runs on
 // to 200 and one step back. The chart has 400 pixels to the second.
 test "a seek and its cover are shown in the report and the chart" with scenarios {
@@ -132,12 +142,10 @@ test "a seek and its cover are shown in the report and the chart" with scenarios
 
     picture = read_file("song.svg") else panic("there's no chart")
     expect picture.contains(`<rect x="590" y="56" width="400" `)
-    bass = picture.cut_text(">bass</text>").1 else panic("the bass has no lane")
-    [_, _, seeking, playing, clicks] =
-      bass.split_text(`<path d="`).list() else panic("a lane has four paths")
-    expect playing.starts_with("M0 56L") and playing.cut('"').0.ends_with(" 25.2")
-    expect seeking.starts_with("M400 25.2L") and seeking.cut('"').0.ends_with(" 0.2")
-    expect clicks.cut('"').0 == "M481 60v3"
+    bass = lane_of("bass", picture)
+    expect bass.playing.starts_with("M0 56L") and bass.playing.ends_with(" 25.2")
+    expect bass.seeking.starts_with("M400 25.2L") and bass.seeking.ends_with(" 0.2")
+    expect bass.clicks == "M481 60v3"
   })
 }
 
@@ -168,14 +176,14 @@ test "--parts takes no other option" with scenarios {
 // The tracks are a tempo of 60, a melody and drums. With 200 pulses to the beat, the melody's C4
 // overlaps its D4 by 5 ms.
 fn legato_song() -> List<u8> {
-  codec.from_hex(
+  file_of(
     [
-      "4d546864 00000006 0001 0003 00c8",
-      "4d54726b 0000000b  00 ff51 03 0f4240  00 ff2f 00",
-      "4d54726b 0000001b  00 ff03 06 4d656c6f6479  00 90 3c50  64 3e50  01 3c00  63 3e00  00 ff2f 00",
-      "4d54726b 0000000b  00 99 2450  10 2400  00 ff2f 00",
-    ].join("").replace(" ", "")
-  ) else panic("that isn't hex")
+      "00 ff51 03 0f4240  00 ff2f 00",
+      "00 ff03 06 4d656c6f6479  00 90 3c50  64 3e50  01 3c00  63 3e00  00 ff2f 00",
+      "00 99 2450  10 2400  00 ff2f 00",
+    ],
+    pulses_per_beat: 200,
+  )
 }
 
 test "a MIDI file's parts are listed with their tracks' names" with scenarios {
@@ -186,12 +194,17 @@ test "a MIDI file's parts are listed with their tracks' names" with scenarios {
   })
 }
 
-// Plays a song as it's arranged, and returns the report with its cues.
-fn arranged_report(song: [u8], motors: Str, arrangement: Str) -> Text {
+// Plays a song on those motors, as it's written or arranged, and returns the report with its cues.
+fn report_on(song: [u8], motors: Str, arrangement: Str? = none) -> Text {
   write_file("song", song)
   write_file("shelf", motors)
-  write_file("arr", arrangement)
-  result = run_command("song --shelf shelf --arrange arr --cues")
+  var command = "song --shelf shelf --cues"
+  if arrangement is some(lines) {
+    write_file("arr", lines)
+    command.add(" --arrange arr")
+  }
+
+  result = run_command(command)
   expect result.exit_code == 0 and result.stderr == ""
   result.stdout
 }
@@ -199,7 +212,7 @@ fn arranged_report(song: [u8], motors: Str, arrangement: Str) -> Text {
 test "the report on an arrangement has a table of parts, and names them" with scenarios {
   song = "tempo 60\npad: p C3:4\nhorn: C7\nbell: D7\ntune: p A5"
   with_tool(() => {
-    expect arranged_report(song, "one floppy C1 A4 500 30", "tune -12\npad mute") == """
+    expect report_on(song, "one floppy C1 A4 500 30", "tune -12\npad mute") == """
         start      end  motor  cue   pitch  steps
       0:00.00  0:01.00  one    play  A4       440
 
@@ -246,8 +259,8 @@ test "a mistake in an arrangement names its line, and writes nothing" with scena
 test "mono mends notes that overlap, and counts none as lost" with scenarios {
   motors = "one scanner C4 C5 1000 30"
   with_tool(() => {
-    expect arranged_report(legato_song(), motors, "t2c1").contains("Left out D4 of t2c1 at 0:00.50")
-    mended = arranged_report(legato_song(), motors, "t2c1 mono")
+    expect report_on(legato_song(), motors, "t2c1").contains("Left out D4 of t2c1 at 0:00.50")
+    mended = report_on(legato_song(), motors, "t2c1 mono")
     expect mended.contains("0:00.00  0:00.50  one    play  C4       131\n0:00.50  0:01.00  one")
     expect mended.ends_with("""
       part  notes  dropped  folded  cut  left out
@@ -264,7 +277,7 @@ test "a part is shifted, then made mono, then folded" with scenarios {
   song = "tempo 60\npad: ff C3+G3:4\ntune: p C5+E5+G4:1/2 A5 B5 C7\n"
   motors = "one printer C2 A4 1000 40\n"
   with_tool(() => {
-    expect arranged_report(song, motors, "tune fold mono -12\npad mute\n") == """
+    expect report_on(song, motors, "tune fold mono -12\npad mute\n") == """
         start      end  motor  cue   pitch  steps
       0:00.00  0:00.50  one    play  E4       165
       0:00.50  0:01.00  one    play  A4       220
@@ -288,7 +301,7 @@ test "a note folds downward on a tie, and stays if no octave is reached" with sc
   song = "tempo 60\ntune: p C3:1/2 C1 D5 F3\n"
   motors = "low floppy C2 E2 158 30\nhigh disc C4 E4 520 20\n"
   with_tool(() => {
-    expect arranged_report(song, motors, "tune +2 fold\n") == """
+    expect report_on(song, motors, "tune +2 fold\n") == """
         start      end  motor  cue   pitch  steps
       0:00.00  0:00.50  low    play  D2        37
       0:00.50  0:01.00  low    play  D2        37
@@ -312,7 +325,7 @@ test "a higher part cuts a lower one, which can't cut it back" with scenarios {
   song = "tempo 60\npad: p C3:3 E3:2\ntune: p r:1 E4:1/2 r:3/2 G4:1/4\n"
   motors = "one floppy C1 A4 400 30\n"
   with_tool(() => {
-    expect arranged_report(song, motors, "# The tune leads.\ntune\n") == """
+    expect report_on(song, motors, "# The tune leads.\ntune\n") == """
         start      end  motor  cue   pitch  steps
       0:00.00  0:01.00  one    play  C3       131
       0:01.00  0:01.50  one    play  E4       165
@@ -338,7 +351,7 @@ test "of the lowest parts, the note that would end soonest is cut" with scenario
     "tempo 60\nbass: p C2:2\npad: p C3:4\nhorn: p C4:3\nbell: p r:1/2 E4:1/4\ntune: p r:1 G4:1/4\n"
   motors = "a scanner C2 C5 3000 40\nb scanner C3 C5 2500 40\nc scanner C4 C5 2000 40\n"
   with_tool(() => {
-    expect arranged_report(song, motors, "tune\nbass\n") == """
+    expect report_on(song, motors, "tune\nbass\n") == """
         start      end  motor  cue   pitch  steps
       0:00.00  0:02.00  a      play  C2       131
       0:00.00  0:04.00  b      play  C3       524
@@ -369,7 +382,7 @@ test "a long note cuts the one whose head leaves it room" with scenarios {
   song = "tempo 60\npad: p C2:4\nhorn: p C3:3\ntune: p r:1 A4:1\n"
   motors = "a printer C2 C5 600 40\nb printer C3 C5 500 40\n"
   with_tool(() => {
-    expect arranged_report(song, motors, "tune\n") == """
+    expect report_on(song, motors, "tune\n") == """
         start      end  motor  cue   pitch  steps
       0:00.00  0:01.00  a      play  C2        66
       0:00.00  0:03.00  b      play  C3       393
@@ -396,7 +409,7 @@ const drive_and_flatbed = "drive floppy C3 A4 158 30\nflatbed scanner C2 E6 3500
 test "a part sings on the motor that it names" with scenarios {
   song = "tempo 60\ntune: p C4:1/4 E4 G4 C5:1 C3:1/4\n"
   with_tool(() => {
-    expect arranged_report(song, drive_and_flatbed, "tune @flatbed\n") == """
+    expect report_on(song, drive_and_flatbed, "tune @flatbed\n") == """
         start      end  motor    cue   pitch  steps
       0:00.00  0:00.25  flatbed  play  C4        66
       0:00.25  0:00.50  flatbed  play  E4        83
@@ -422,7 +435,7 @@ test "a note that its named motor doesn't reach goes to another, and folds by th
   song = "tempo 60\ntune: p C5:1/4 E5 C8 G4\n"
   motors = "drive floppy C3 A4 400 30\nflatbed scanner C2 E6 3500 60\n"
   with_tool(() => {
-    expect arranged_report(song, motors, "tune fold @drive -12\n") == """
+    expect report_on(song, motors, "tune fold @drive -12\n") == """
         start      end  motor    cue   pitch  steps
       0:00.00  0:00.25  drive    play  C4        66
       0:00.25  0:00.50  drive    play  E4        83
@@ -446,7 +459,7 @@ test "a named motor is passed over while it's busy, and taken though a later not
     with scenarios {
   song = "tempo 60\nbass: p C2:1/2 r:1/4 G2\ntune: p r:1/4 C4 E4 G4\n"
   with_tool(() => {
-    expect arranged_report(song, drive_and_flatbed, "tune @flatbed\n") == """
+    expect report_on(song, drive_and_flatbed, "tune @flatbed\n") == """
         start      end  motor    cue   pitch  steps
       0:00.00  0:00.50  flatbed  play  C2        33
       0:00.25  0:00.50  drive    play  C4        66
@@ -471,7 +484,7 @@ test "a named motor is passed over while it's busy, and taken though a later not
 test "parts that name the same motor get it in their order of choosing" with scenarios {
   song = "tempo 60\nhorn: p C3:1/4 E3 C3+G3\ntune: p E4:1/4\n"
   with_tool(() => {
-    expect arranged_report(song, drive_and_flatbed, "tune @flatbed\nhorn @flatbed\n") == """
+    expect report_on(song, drive_and_flatbed, "tune @flatbed\nhorn @flatbed\n") == """
         start      end  motor    cue   pitch  steps
       0:00.00  0:00.25  flatbed  play  E4        83
       0:00.00  0:00.25  drive    play  C3        33
@@ -497,7 +510,7 @@ test "short notes stay on their named motor, though it reverses" with scenarios 
   song = "tempo 60\ntune: p E4:1/4 C4 G4\n"
   motors = "drive floppy C3 A4 80 30\nflatbed scanner C2 E6 3500 60\n"
   with_tool(() => {
-    expect arranged_report(song, motors, "tune @drive\n") == """
+    expect report_on(song, motors, "tune @drive\n") == """
         start      end  motor  cue   pitch  steps
       0:00.00  0:00.25  drive  play  E4        83
       0:00.25  0:00.50  drive  play  C4        66
@@ -520,7 +533,7 @@ test "a note cuts the lowest part, and not the one on its named motor" with scen
   song = "tempo 60\nbass: p C2:2\npad: p C3:2\ntune: p r:1 G4:1/4\n"
   motors = "drive floppy C3 A4 400 30\nflatbed scanner C2 E6 3500 60\n"
   with_tool(() => {
-    expect arranged_report(song, motors, "tune @flatbed\nbass\n") == """
+    expect report_on(song, motors, "tune @flatbed\nbass\n") == """
         start      end  motor    cue   pitch  steps
       0:00.00  0:02.00  flatbed  play  C2       131
       0:00.00  0:01.00  drive    play  C3       131
@@ -546,7 +559,7 @@ test "a long note leaves a named motor that would break it, and the next comes b
     with scenarios {
   song = "tempo 60\ntune: p C4:1 C3:1/2\n"
   with_tool(() => {
-    expect arranged_report(song, drive_and_flatbed, "tune @drive\n").starts_with("""
+    expect report_on(song, drive_and_flatbed, "tune @drive\n").starts_with("""
         start      end  motor    cue   pitch  steps
       0:00.00  0:01.00  flatbed  play  C4       262
       0:01.00  0:01.50  drive    play  C3        66
@@ -568,18 +581,10 @@ test "a motor has to be on the shelf in use, even for a muted part" with scenari
 
 const trio = "low scanner C2 C3 3500 60\nmid printer D3 G3 960 50\nhigh floppy A3 A4 300 30\n"
 
-fn report_with_cues(song: Str, motors: Str) -> Text {
-  write_file("song", song)
-  write_file("shelf", motors)
-  result = run_command("song --shelf shelf --cues")
-  expect result.exit_code == 0 and result.stderr == ""
-  result.stdout
-}
-
 test "two notes that are loud only as they briefly overlap move no idle head" with scenarios {
   song = "tempo 60\nx: p A3\ny: mf r C2:17/16\nz: mf r:2 E3:1\n"
   with_tool(() => {
-    expect report_with_cues(song, trio) == """
+    expect report_on(song, trio) == """
         start      end  motor  cue   pitch  steps
       0:00.00  0:01.00  high   play  A3       220
       0:01.00  0:02.06  low    play  C2        70
@@ -599,7 +604,7 @@ test "two notes that are loud only as they briefly overlap move no idle head" wi
 test "a tenth of a second is just long enough for a seek" with scenarios {
   song = "tempo 60\nx: p A3\ny: ff r C2:2/21 r:19/21 C2:1/10 r:9/10\n"
   with_tool(() => {
-    expect report_with_cues(song, trio) == """
+    expect report_on(song, trio) == """
         start      end  motor  cue   pitch  steps
       0:00.00  0:01.00  high   play  A3       220
       0:01.00  0:01.09  low    play  C2         7
@@ -621,7 +626,7 @@ test "in a run of quick loud notes, seeking begins with the one that completes t
     with scenarios {
   song = "tempo 60\nx: p A3\ny: ff r C2:1/16 D2 E2 F2 r:3/4\n"
   with_tool(() => {
-    expect report_with_cues(song, trio) == """
+    expect report_on(song, trio) == """
         start      end  motor  cue   pitch  steps
       0:00.00  0:01.00  high   play  A3       220
       0:01.00  0:01.06  low    play  C2         5
@@ -646,7 +651,7 @@ test "in a run of quick loud notes, seeking begins with the one that completes t
 test "a soft note breaks a loud passage" with scenarios {
   song = "tempo 60\nx: p A3\ny: ff r C2:1/16 p D2 ff E2 r:13/16\n"
   with_tool(() => {
-    expect report_with_cues(song, trio) == """
+    expect report_on(song, trio) == """
         start      end  motor  cue   pitch  steps
       0:00.00  0:01.00  high   play  A3       220
       0:01.00  0:01.06  low    play  C2         5
@@ -668,7 +673,7 @@ test "a short burst doesn't use up the room that a long note had" with scenarios
   song = "tempo 60\nx: p A3 r A3 A3:2\ny: ff r C2:1/16\n"
   motors = "a scanner A3 A3 500 30\nb scanner C2 C3 3500 30\n"
   with_tool(() => {
-    expect report_with_cues(song, motors) == """
+    expect report_on(song, motors) == """
         start      end  motor  cue   pitch  steps
       0:00.00  0:01.00  a      play  A3       220
       0:01.00  0:01.06  b      play  C2         5
@@ -688,10 +693,8 @@ test "a short burst doesn't use up the room that a long note had" with scenarios
 test "a low note in a short score is one line across the chart" with scenarios {
   with_tool(() => {
     write_file("song", "a: C2:4")
-    picture = run_command("song --chart -").stdout
-    lane = picture.cut_text(">floppy-a</text>").1 else panic("floppy-a has no lane")
-    [_, idle, _, playing, ..] = lane.split_text(`<path d="`).list() else panic("a lane has paths")
-    expect idle.starts_with("\"")
+    LanePaths { idle, playing, .. } = lane_of("floppy-a", run_command("song --chart -").stdout)
+    expect idle == ""
     expect playing.starts_with("M0 56L") and playing.count("M") == 1 and playing.count("L") == 1200
   })
 }
@@ -701,7 +704,7 @@ test "a score's sections follow one another, each at its own tempo" with scenari
     + "tempo 120\nb: C5 C7\na: Bb2\n"
   motors = "low floppy C2 B3 200 30\nhigh disc C4 C6 1000 20\n"
   with_tool(() => {
-    expect report_with_cues(song, motors) == """
+    expect report_on(song, motors) == """
         start      end  motor  cue   pitch  steps
       0:00.00  0:00.50  low    play  C3        66
       0:00.50  0:01.00  high   play  E4       165
@@ -726,7 +729,7 @@ test "a long note turns first on a long track, sooner than be broken on a short 
   song = "tempo 60\na: p A3 F3 A2 A3 A2:1/2\n"
   motors = "short floppy A2 A3 150 30\nlong scanner A2 A3 400 50\n"
   with_tool(() => {
-    expect report_with_cues(song, motors) == """
+    expect report_on(song, motors) == """
         start      end  motor  cue   pitch  steps
       0:00.00  0:01.00  long   play  A3       220
       0:01.00  0:02.00  long   play  F3       175
@@ -748,7 +751,7 @@ test "a long note leaves a named motor that would have to turn, and a short one 
     with scenarios {
   song = "tempo 60\ntune: p C3:1 C3:1/2 E3:1/4\n"
   with_tool(() => {
-    expect arranged_report(song, drive_and_flatbed, "tune @drive\n") == """
+    expect report_on(song, drive_and_flatbed, "tune @drive\n") == """
         start      end  motor    cue   pitch  steps
       0:00.00  0:01.00  drive    play  C3       131
       0:01.00  0:01.50  flatbed  play  C3        66
@@ -772,7 +775,7 @@ test "a head seeks though no note is left, at its highest pitch if it reaches no
   song = "tempo 60\na: p C2:2\nb: ff r:2 F4:2\n"
   motors = "low floppy C2 E2 158 30\nhigh scanner C4 C5 3500 30\n"
   with_tool(() => {
-    expect report_with_cues(song, motors) == """
+    expect report_on(song, motors) == """
         start      end  motor  cue   pitch  steps
       0:00.00  0:02.00  low    play  C2       131
       0:02.00  0:04.00  high   play  F4       699

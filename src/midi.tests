@@ -1,8 +1,8 @@
 import codec
 
-// A file of format 1, with 96 pulses to the beat, from tracks that are written in hex.
-fn file_of(tracks: [Str]) -> List<u8> {
-  var bytes = concat(["MThd", [0, 0, 0, 6, 0, 1, 0, u8(tracks.size), 0, 96]])
+// A MIDI file, from tracks that are written in hex.
+pub fn file_of(tracks: [Str], format: u8 = 1, pulses_per_beat: u8 = 96) -> List<u8> {
+  var bytes = concat(["MThd", [0, 0, 0, 6, 0, format, 0, u8(tracks.size), 0, pulses_per_beat]])
   for track in tracks {
     body = codec.from_hex(track.replace(" ", "")) else panic("that isn't hex")
     bytes.extend("MTrk")
