@@ -1,13 +1,11 @@
 // These tests run the real main on a simulated machine.
-import server/scenarios {
-  CommandResult, check_all_or_nothing, read_file, read_file_bytes, run_command, write_file,
-}
+import server/scenarios { CommandResult, run_command, write_file }
 import ./midi { file_of }
 
-const pair = "small floppy C2 A4 80 30\nbig scanner C2 C6 2000 50 # a flatbed\n"
-const tune = "tempo 60\ntop: p A4:2 | C7:1/2 r\nbass: pp A2:1/2 A2 C#3+E3\n"
+pub const pair = "small floppy C2 A4 80 30\nbig scanner C2 C6 2000 50 # a flatbed\n"
+pub const tune = "tempo 60\ntop: p A4:2 | C7:1/2 r\nbass: pp A2:1/2 A2 C#3+E3\n"
 
-fn with_tool(scene: fn()) {
+pub fn with_tool(scene: fn()) {
   scenarios.run(
     main,
     autostart: false,
@@ -39,36 +37,6 @@ test "the cue sheet says who plays what, and the summary what was left out" with
   })
 }
 
-test "the audio is a WAV file that's as long as its header says" with scenarios {
-  (name, seconds) = each(("tune", 3), ("empty", 0))
-  with_tool(() => {
-    expect run_command("{name} --audio out.wav").exit_code == 0
-    audio = read_file_bytes("out.wav") else panic("there's no audio")
-    expect audio.size == 44 + 4 * (48_000 * seconds + 1024)
-    expect audio.starts_with("RIFF") and audio.load_le32(4) == audio.size - 8
-    expect audio.load_le32(24) == 48_000 and audio.load_le32(40) == audio.size - 44
-  })
-}
-
-test "the chart has every motor, and is the same with or without audio" with scenarios {
-  with_tool(() => {
-    expect run_command("tune --shelf pair --chart a.svg")
-      == run_command("tune --shelf pair --chart b.svg --audio b.wav")
-    picture = read_file("a.svg") else panic("there's no chart")
-    expect picture.contains(">small</text>") and picture.contains(">big</text>")
-    expect read_file("b.svg") == picture
-  })
-}
-
-test "nothing else is mixed into an output that goes to standard output" with scenarios {
-  name = each("-", "/dev/stdout")
-  with_tool(() => {
-    result = run_command("tune --chart {name}")
-    expect result.stdout.ends_with("</svg>\n") and result.stderr.contains("Played 6 of 6")
-    expect run_command("tune --chart {name} --audio -").exit_code == 2
-  })
-}
-
 test "a MIDI file is known by its contents, and its drums are reported" with scenarios {
   with_tool(() => {
     write_file("song", file_of(["00 90 3c50  00 99 2450  60 ff2f 00"], format: 0))
@@ -77,105 +45,9 @@ test "a MIDI file is known by its contents, and its drums are reported" with sce
   })
 }
 
-test "a failure says what's wrong, and writes nothing" with scenarios {
-  (arguments, exit_code, message) = each(
-    ("pair", 1, "pair: line 1: expected 'tempo' or 'PART:', but found 'small'"),
-    ("tune --shelf empty", 1, "empty: the shelf has no motors"),
-    ("missing", 2, "\"missing\": no such file or folder"),
-  )
-
-  with_tool(() => {
-    expect run_command("{arguments} --audio out.wav")
-      == CommandResult { exit_code, stderr: "orchestra: {message}\n" }
-    expect read_file_bytes("out.wav") is none
-  })
-}
-
-test "an output can't overwrite an input, or the other output" with scenarios {
-  outputs = each("--audio tune", "--audio ./pair", "--chart tune", "--audio new --chart ./new")
-  with_tool(() => {
-    result = run_command("tune --shelf pair {outputs}")
-    expect result.exit_code == 2 and result.stderr.contains("would overwrite")
-    expect read_file("tune") == tune and read_file("pair") == pair
-  })
-}
-
-test "an output can't overwrite the arrangement" with scenarios {
-  option = each("--audio", "--chart")
-  with_tool(() => {
-    result = run_command("tune --arrange empty {option} ./empty")
-    expect result.exit_code == 2 and result.stderr.contains("would overwrite")
-    expect read_file("empty") == ""
-  })
-}
-
-test "whatever fails, the audio is whole or isn't there" with scenarios {
-  with_tool(() => check_all_or_nothing("empty --audio out.wav"))
-}
-
-data LanePaths { idle: Str, seeking: Str, playing: Str, clicks: Str }
-
-// The paths that a chart draws in that motor's lane.
-fn lane_of(motor: Str, picture: Str) -> LanePaths {
-  rest = picture.cut_text(">{motor}</text>").1 else panic("the motor has no lane")
-  [_, idle, seeking, playing, clicks] = rest.cut_text("</g>").0
-      .split_text(`<path d="`)
-      .map(path => path.cut('"').0)
-    else panic("a lane has four paths")
-  LanePaths { idle, seeking, playing, clicks }
-}
-
-// The bass goes out to 110 in the first second. In the second, under the one loud note, it runs on
-// to 200 and one step back. The chart has 400 pixels to the second.
-test "a seek and its cover are shown in the report and the chart" with scenarios {
-  with_tool(() => {
-    write_file("duo", "treble scanner C5 C7 9999 30\nbass floppy C1 A4 200 30")
-    write_file("song", "tempo 60\na: A2\nb: ff r A5 r")
-    expect run_command("song --shelf duo --chart song.svg").stdout == """
-      motor   notes  seeks  clicks  head position
-      treble      1      0       0  ▁▁▁▁▁▁▁▁▁▁▁▁▁▁▁▁▁▁▁▁▁▁▁▁▁▁▂▂▂▂▂▂▂▂▂▂▂▂▂▂▂▂▂▂
-      bass        1      1       1  ▁▂▂▂▂▃▃▃▃▄▄▄▄▅▅▆▇███████████████████████████
-
-      Played 2 of 2 notes in 0:03.00.
-
-      """
-
-    picture = read_file("song.svg") else panic("there's no chart")
-    expect picture.contains(`<rect x="590" y="56" width="400" `)
-    bass = lane_of("bass", picture)
-    expect bass.playing.starts_with("M0 56L") and bass.playing.ends_with(" 25.2")
-    expect bass.seeking.starts_with("M400 25.2L") and bass.seeking.ends_with(" 0.2")
-    expect bass.clicks == "M481 60v3"
-  })
-}
-
-test "--parts lists those with notes, and plays nothing" with scenarios {
-  with_tool(() => {
-    write_file(
-      "song",
-      "tune: E4 Bb4 r E5\ntacet: r:4\npad: C3+E3+G3:4\ntempo 90\nbass: C2:4\ntune: C4\n",
-    )
-
-    expect run_command("song --parts") == CommandResult {
-      stdout: "tune # 4 notes, C4 to E5\npad # 3 notes, C3 to G3\nbass # 1 note, C2 to C2\n",
-    }
-
-    expect run_command("empty --parts") == CommandResult {}
-  })
-}
-
-test "--parts takes no other option" with scenarios {
-  other = each("--shelf pair", "--arrange empty", "--audio out", "--chart out", "--cues")
-  with_tool(() => {
-    result = run_command("tune --parts {other}")
-    expect result.exit_code == 2 and result.stderr.contains("--parts takes no other option")
-    expect result.stdout == "" and read_file("out") is none
-  })
-}
-
 // The tracks are a tempo of 60, a melody and drums. With 200 pulses to the beat, the melody's C4
 // overlaps its D4 by 5 ms.
-fn legato_song() -> List<u8> {
+pub fn legato_song() -> List<u8> {
   file_of(
     [
       "00 ff51 03 0f4240  00 ff2f 00",
@@ -184,14 +56,6 @@ fn legato_song() -> List<u8> {
     ],
     pulses_per_beat: 200,
   )
-}
-
-test "a MIDI file's parts are listed with their tracks' names" with scenarios {
-  with_tool(() => {
-    write_file("song", legato_song())
-    expect run_command("song --parts")
-      == CommandResult { stdout: "t2c1 # 2 notes, C4 to D4, Melody\n" }
-  })
 }
 
 // Plays a song on those motors, as it's written or arranged, and returns the report with its cues.
@@ -230,29 +94,6 @@ test "the report on an arrangement has a table of parts, and names them" with sc
       Played 1 of 3 notes in 0:04.00.
 
       """
-  })
-}
-
-test "a mistake in an arrangement names its line, and writes nothing" with scenarios {
-  (arrangement, message) = each(
-    ("tune\n\ntuba fold\n", "line 3: expected a part that --parts lists, but found 'tuba'"),
-    ("pad\ntune +48 fold\n", "line 2: +48 takes a note outside C-1 to G9"),
-    (
-      "tune @flatbed\npad mute @big\n",
-      "line 2: expected @ and the name of a motor on the shelf, but found '@big'",
-    ),
-    (
-      "tune @flatbed\npad @inkjet\nbass @floppy-a fold @floppy-b\n",
-      "line 3: a part can have only one motor",
-    ),
-  )
-
-  with_tool(() => {
-    write_file("song", "tune: C4 G#5\npad: C3:2\nbass: C2:2\n")
-    write_file("arr", arrangement)
-    expect run_command("song --arrange arr --audio out.wav --chart out.svg")
-      == CommandResult { exit_code: 1, stderr: "orchestra: arr: {message}\n" }
-    expect read_file_bytes("out.wav") is none and read_file("out.svg") is none
   })
 }
 
@@ -404,7 +245,7 @@ test "a long note cuts the one whose head leaves it room" with scenarios {
   })
 }
 
-const drive_and_flatbed = "drive floppy C3 A4 158 30\nflatbed scanner C2 E6 3500 60\n"
+pub const drive_and_flatbed = "drive floppy C3 A4 158 30\nflatbed scanner C2 E6 3500 60\n"
 
 test "a part sings on the motor that it names" with scenarios {
   song = "tempo 60\ntune: p C4:1/4 E4 G4 C5:1 C3:1/4\n"
@@ -567,18 +408,6 @@ test "a long note leaves a named motor that would break it, and the next comes b
   })
 }
 
-test "a motor has to be on the shelf in use, even for a muted part" with scenarios {
-  with_tool(() => {
-    write_file("song", "tune: C4 E4\npad: C3:2\n")
-    write_file("shelf", drive_and_flatbed)
-    write_file("arr", "tune @drive\npad mute @inkjet\n")
-    expect run_command("song --shelf shelf --arrange arr") == CommandResult {
-      exit_code: 1,
-      stderr: "orchestra: arr: line 2: expected @ and the name of a motor on the shelf, but found '@inkjet'\n",
-    }
-  })
-}
-
 const trio = "low scanner C2 C3 3500 60\nmid printer D3 G3 960 50\nhigh floppy A3 A4 300 30\n"
 
 test "two notes that are loud only as they briefly overlap move no idle head" with scenarios {
@@ -690,15 +519,6 @@ test "a short burst doesn't use up the room that a long note had" with scenarios
   })
 }
 
-test "a low note in a short score is one line across the chart" with scenarios {
-  with_tool(() => {
-    write_file("song", "a: C2:4")
-    LanePaths { idle, playing, .. } = lane_of("floppy-a", run_command("song --chart -").stdout)
-    expect idle == ""
-    expect playing.starts_with("M0 56L") and playing.count("M") == 1 and playing.count("L") == 1200
-  })
-}
-
 test "a score's sections follow one another, each at its own tempo" with scenarios {
   song = "# Two sections\ntempo 60\na: p C3:1/2 | E4+G3\nb: p r:1/4 A2\n"
     + "tempo 120\nb: C5 C7\na: Bb2\n"
@@ -788,50 +608,5 @@ test "a head seeks though no note is left, at its highest pitch if it reaches no
       Played 2 of 2 notes in 0:04.00.
 
       """
-  })
-}
-
-test "--parts shows a stand-in for a name that's empty or begins with a byte order mark"
-    with scenarios {
-  with_tool(() => {
-    write_file("song", "\u{feff}# A song\r\ntune: E4 F#4 # sharp\r\n: C4\r\n\u{feff}tune: G4\r\n")
-    expect run_command("song --parts") == CommandResult {
-      stdout: """
-        tune # 2 notes, E4 to F#4
-        2~ # 1 note, C4 to C4
-        3~\u{feff}tune # 1 note, G4 to G4
-
-        """,
-    }
-  })
-}
-
-test "a mistake in a score names its line, counting blank ones" with scenarios {
-  with_tool(() => {
-    write_file("song", "tempo 90\n\ntune: C4:1/3 D4:1/11\n")
-    expect run_command("song") == CommandResult {
-      exit_code: 1,
-      stderr: "orchestra: song: line 3: expected a multiple of 1/20160 of a beat, but found '1/11'\n",
-    }
-  })
-}
-
-test "a mistake in a shelf names its line" with scenarios {
-  with_tool(() => {
-    write_file("song", "tune: C4\n")
-    write_file("shelf", "a floppy C1 A4 80 30\na disc C4 C7 520 20\n")
-    expect run_command("song --shelf shelf") == CommandResult {
-      exit_code: 1,
-      stderr: "orchestra: shelf: line 2: two motors are named a\n",
-    }
-  })
-}
-
-test "a chart can't go below the audio, as if that were a folder" with scenarios {
-  with_tool(() => {
-    result = run_command("tune --audio new --chart new/x")
-    expect result.exit_code == 2 and result.stderr.contains("would overwrite")
-    expect read_file_bytes("new") is none
-    expect run_command("tune --audio new/x --chart new").stderr.contains("no such file or folder")
   })
 }
