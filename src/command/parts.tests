@@ -1,6 +1,6 @@
 // The list that --parts prints.
 import server/scenarios { CommandResult, run_command, write_file }
-import ../main { legato_song, tune, with_tool }
+import ../main { legato_song, with_tool }
 
 test "--parts lists those with notes, and plays nothing" with scenarios {
   with_tool(() => {
