@@ -2,7 +2,7 @@ import random
 import ./notation
 import ./pitch { Range }
 import ./planner
-import ./samples { Concert, concert_end, concert_parts, motor_of, note_at }
+import ./samples { Concert, concert_end, concert_parts, demo, motor_of, note_at }
 import ./score { Part }
 
 test "mono keeps the highest, then the longest, then the loudest" {
@@ -101,7 +101,6 @@ test "an empty arrangement leaves the score as it was, in the same order" (conce
     == music
 }
 
-const demo: [u8] = embed "../scores/mountain-king.score"
 const demo_shelf: [u8] = embed "../scores/two-floppies.shelf"
 const demo_arrangement: [u8] = embed "../scores/mountain-king.arrangement"
 

@@ -1,8 +1,6 @@
 import ./passages { Passage }
 import ./planner { Cut }
-import ./samples { motor_of, naming, note_at }
-
-fn ranked(rank: Size, note: Note) -> Note { Note { ..note, rank } }
+import ./samples { motor_of, naming, note_at, ranked }
 
 // The motor that the last note gets. The motors' ranges are such that the others take them in
 // order.

@@ -1,4 +1,5 @@
 import codec
+import ./samples { timings_of }
 
 // A MIDI file, from tracks that are written in hex.
 pub fn file_of(tracks: [Str], format: u8 = 1, pulses_per_beat: u8 = 96) -> List<u8> {
@@ -13,9 +14,7 @@ pub fn file_of(tracks: [Str], format: u8 = 1, pulses_per_beat: u8 = 96) -> List<
   bytes
 }
 
-fn timings(tracks: [Str]) -> List<(Int, Int, Int)> {
-  parse(file_of(tracks)).notes.map(note => (Int(note.start), Int(note.end), Int(note.pitch)))
-}
+fn timings(tracks: [Str]) -> List<(Int, Int, Int)> { timings_of(parse(file_of(tracks)).notes) }
 
 // A name, and then after one beat a change to 60 beats a minute.
 const conductor = "00 ff03 01 41  60 ff51 03 0f4240  00 ff2f 00"

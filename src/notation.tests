@@ -1,6 +1,6 @@
-fn timings(text: Str) -> List<(Int, Int, Int)> {
-  parse(text).notes.map(note => (Int(note.start), Int(note.end), Int(note.pitch)))
-}
+import ./samples { timings_of }
+
+fn timings(text: Str) -> List<(Int, Int, Int)> { timings_of(parse(text).notes) }
 
 test "a note lasts a beat at 120, and is mezzo-forte, until the score says otherwise" {
   expect parse("a: A4").notes == [Note { start: 0, end: 24_000, pitch: 69, loudness: 80 }]

@@ -4,7 +4,8 @@ import random
 import ./notation
 import ./planner { Cut }
 import ./samples {
-  Concert, concert_end, concert_parts, motor_of, naming, note_at, recording_of, steps_of,
+  Concert, concert_end, concert_parts, demo, motor_of, naming, note_at, ranked, recording_of,
+  steps_of,
 }
 import ./score { Note }
 import ./shelf
@@ -199,7 +200,7 @@ test "ragged ones on the standard shelf do too" (seed: u32) {
   })
 
   audit(shelf.parse(shelf.standard), notes)
-  audit(shelf.parse(shelf.standard), notes.map(note => Note { ..note, rank: rng.below(4) }))
+  audit(shelf.parse(shelf.standard), notes.map(note => ranked(rng.below(4), note)))
   audit(shelf.parse(shelf.standard), notes.map(note => naming(rng.below(10), note)))
 }
 
@@ -217,10 +218,8 @@ test "so do the extremes of pitch, length and travel, at the very end of the lon
   })
 
   audit(motors, notes)
-  audit(motors, notes.map(note => Note { ..note, rank: rng.below(3) }))
+  audit(motors, notes.map(note => ranked(rng.below(3), note)))
 }
-
-const demo: [u8] = embed "../scores/mountain-king.score"
 
 test "so does the demo, and none of it is left out" {
   (motors, notes) = (shelf.parse(shelf.standard), notation.parse(demo).notes)
@@ -242,7 +241,7 @@ fn reversal_ticks(motors: [Motor], cues: [Cue], motor: Size) -> List<Int> {
 
 test "a note that's cut sounds just as if it had been written shorter" {
   motors = [motor_of(100)]
-  (held, cause) = (Note { ..note_at(0, 2500), rank: 1 }, note_at(1000, 1200, pitch: 50))
+  (held, cause) = (ranked(1, note_at(0, 2500)), note_at(1000, 1200, pitch: 50))
   cut = planner.plan(motors, [held, cause]).schedule.cues
   shorter = planner.plan(motors, [note_at(0, 1000), cause]).schedule.cues
   expect cut[0].is_cut()

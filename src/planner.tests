@@ -1,7 +1,7 @@
 import random
 import ./notation
 import ./pitch { Range }
-import ./samples { motor_of, naming, note_at, steps_of }
+import ./samples { motor_of, naming, note_at, ranked, steps_of }
 import ./shelf
 import ./timer { Step }
 
@@ -13,7 +13,7 @@ test "a chord with too many notes keeps the longest, and then the highest" {
 }
 
 test "a higher part chooses before a longer or a higher note" {
-  chord = [Note { ..note_at(0, 900, pitch: 55), rank: 1 }, note_at(0, 100)]
+  chord = [ranked(1, note_at(0, 900, pitch: 55)), note_at(0, 100)]
   planned = plan([motor_of(200)], chord)
   expect planned.schedule.cues.map(cue => cue.note) == [chord[1]] and planned.left_out == [chord[0]]
 }

@@ -18,6 +18,8 @@ pub fn note_at(start: Int, end: Int, pitch: Pitch = 45) -> Note {
 
 pub fn naming(motor: Size, note: Note) -> Note { Note { ..note, named_motor: motor } }
 
+pub fn ranked(rank: Size, note: Note) -> Note { Note { ..note, rank } }
+
 pub fn motor_of(travel: Travel, high: Pitch = 127) -> Motor {
   Motor { name: "m", kind: :floppy, range: Range { low: 0, high }, travel, click: 50 }
 }
@@ -25,6 +27,11 @@ pub fn motor_of(travel: Travel, high: Pitch = 127) -> Motor {
 // A free player whose head has taken that many steps from home.
 pub fn player_at(steps: Size, travel: Travel, high: Pitch = 127) -> Player {
   Player { ..Player(motor_of(travel, high)), head: Head(travel).after(steps) }
+}
+
+// The start and the end of each note, in ticks, and its pitch.
+pub fn timings_of(notes: [Note]) -> List<(Int, Int, Int)> {
+  notes.map(note => (Int(note.start), Int(note.end), Int(note.pitch)))
 }
 
 pub fn steps_of(motors: [Motor], cues: [Cue]) -> List<Step> {
@@ -48,6 +55,8 @@ pub fn recording_of(motors: [Motor], cues: [Cue], end: Tick) -> List<Int> {
 }
 
 pub fn levels_in(bytes: [u8]) -> List<Int> { bytes.load_le16s(sample => Int(i16.wrap(sample))) }
+
+pub const demo: [u8] = embed "../scores/mountain-king.score"
 
 // Generated concerts. The numbers are small, so that notes often collide and tracks run out.
 type Small = Int where 0 <= it < 12
@@ -75,7 +84,7 @@ pub const concert_parts = 4
 
 // The first two parts are named, and the others share the lowest rank.
 pub fn Concert.ranked_notes(self) -> List<Note> {
-  @notes().map(note => Note { ..note, rank: min(note.part, 2) })
+  @notes().map(note => ranked(min(note.part, 2), note))
 }
 
 // No note of a generated concert goes on past this tick.
