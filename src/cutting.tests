@@ -21,7 +21,7 @@ test "a note takes the lowest part's motor, however badly it fits" {
   expect taken([900, 10], held, ranked(2, long_note)) is none
 }
 
-test "a long note then goes by where each head would be cut, and a short one doesn't" {
+test "within a rank, a long note cuts where the head would fit it best, and a short one doesn't" {
   held = [ranked(1, note_at(0, 2000)), ranked(1, note_at(0, 3000))]
   expect taken([164, 172], held, long_note) == 1
   expect taken([165, 172], held, long_note) == 0
@@ -29,7 +29,7 @@ test "a long note then goes by where each head would be cut, and a short one doe
   expect taken([5, 900], held, short_note) == 0
 }
 
-test "then the note that would end soonest is cut, and then the first on the shelf" {
+test "on equal ranks and fits, the note that would end soonest is cut, and then the first on the shelf" {
   expect taken([900, 900], [ranked(1, note_at(0, 3000)), ranked(1, note_at(0, 2000))], long_note)
     == 1
   expect taken([901, 900], List.filled(2, ranked(1, note_at(0, 2000))), long_note) == 0

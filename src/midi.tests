@@ -23,7 +23,7 @@ const conductor = "00 ff03 01 41  60 ff51 03 0f4240  00 ff2f 00"
 const melody =
   "00 f0 01 f7  00 c0 05  00 b0 0764  00 90 3c50  60 3c00  00 3e70  8140 80 3e40  60 ff2f 00"
 
-test "a file with every kind of event" {
+test "a file with every kind of event is read" {
   expect parse(file_of([conductor, melody])) == Score {
     notes: [
       Note { start: 0, end: 24_000, pitch: 60, loudness: 80 },

@@ -145,7 +145,7 @@ test "no pitch on any kind of motor peaks at over twice its held peak" {
 // Beyond this, a note is held between its accent and its release.
 type Length = Int where 1 <= it <= 5000
 
-test "nor does a note or a seek of any length and loudness" (
+test "no note or seek of any length and loudness peaks at over twice its held peak" (
   kind: Kind,
   pitch: Pitch,
   loudness: Loudness,

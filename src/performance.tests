@@ -178,11 +178,13 @@ test "small, crowded concerts keep the rules" (concert: Concert) {
   audit(concert.motors(), concert.notes())
 }
 
-test "so do they with ranks, on few enough motors that notes are cut" (concert: Concert) {
+test "concerts with ranks keep the rules, on few enough motors that notes are cut" (
+  concert: Concert,
+) {
   audit(concert.motors().first_items(each(1, 3, 100)), concert.ranked_notes())
 }
 
-test "so do they when parts name motors" (concert: Concert, seed: u32) {
+test "concerts whose parts name motors keep the rules" (concert: Concert, seed: u32) {
   var rng = random.new(seed)
   motors = concert.motors().first_items(each(2, 4, 100))
   names = List.filled_by(concert_parts, _ => rng.below(motors.size + 1))
@@ -191,7 +193,7 @@ test "so do they when parts name motors" (concert: Concert, seed: u32) {
   }))
 }
 
-test "ragged ones on the standard shelf do too" (seed: u32) {
+test "ragged concerts on the standard shelf keep the rules" (seed: u32) {
   var rng = random.new(seed)
   notes = List.filled_by(120, _ => {
     start = rng.below(480_000)
@@ -204,7 +206,7 @@ test "ragged ones on the standard shelf do too" (seed: u32) {
   audit(shelf.parse(shelf.standard), notes.map(note => naming(rng.below(10), note)))
 }
 
-test "so do the extremes of pitch, length and travel, at the very end of the longest score" (
+test "extreme pitches, lengths and travels keep the rules at the very end of the longest score" (
   seed: u32,
 ) {
   var rng = random.new(seed)
@@ -221,7 +223,7 @@ test "so do the extremes of pitch, length and travel, at the very end of the lon
   audit(motors, notes.map(note => ranked(rng.below(3), note)))
 }
 
-test "so does the demo, and none of it is left out" {
+test "the demo keeps the rules, and none of it is left out" {
   (motors, notes) = (shelf.parse(shelf.standard), notation.parse(demo).notes)
   audit(motors, notes)
   plan = planner.plan(motors, notes)
