@@ -1,19 +1,15 @@
 #!/usr/bin/env python3
 """Arranges the longest score, and a MIDI file with the most tracks, and checks that no note is lost."""
-import os
 import struct
-import subprocess
 from pathlib import Path
 
-
-def run(*arguments):
-    return subprocess.run([os.environ["PROGRAM"], *arguments], capture_output=True, check=True).stdout
+from harness import output_of
 
 
 def arrange(arrangement):
     """Returns the rows of the table of parts, and the lines that follow it."""
     Path("arrangement").write_bytes(arrangement)
-    report = run("song", "--shelf", "shelf", "--arrange", "arrangement").decode()
+    report = output_of("song --shelf shelf --arrange arrangement").decode()
     _, table, summary = report.split("\n\n")
     return [row.split() for row in table.splitlines()[1:]], summary.splitlines()
 
@@ -39,7 +35,7 @@ assert summary[-2:] == [
 Path("shelf").write_text("one floppy C1 A4 158 30\ntwo scanner C4 C5 4000000 30")
 Path("song").write_text("bass: p C2:1/2 r:15/2\ntune: p C4:1/2 E4 G4:7\n" * 5400)
 Path("arrangement").write_text("tune @one")
-motors, table, _ = run("song", "--shelf", "shelf", "--arrange", "arrangement").decode().split("\n\n")
+motors, table, _ = output_of("song --shelf shelf --arrange arrangement").decode().split("\n\n")
 assert [row.split()[:2] for row in motors.splitlines()[1:]] == [["one", "10800"], ["two", "5400"]]
 assert table.splitlines()[2].split() == ["bass", "5400", "0", "0", "0", "5400"]
 
@@ -53,7 +49,7 @@ for track in range(TRACKS):
     song += b"MTrk" + struct.pack(">I", len(body)) + body
 Path("song").write_bytes(song)
 Path("shelf").write_text("one floppy C1 A4 158 30")
-rows, summary = arrange(run("song", "--parts"))
+rows, summary = arrange(output_of("song --parts"))
 assert rows == [[f"t{at + 1}c1", "1", "0", "0", str(min(at, 1)), "0"] for at in range(TRACKS)]
 assert summary[-1].startswith("Played 65,535 of 65,535 notes")
-assert arrange(run("song", "--parts").replace(b" # ", b" @one # ")) == (rows, summary)
+assert arrange(output_of("song --parts").replace(b" # ", b" @one # ")) == (rows, summary)

@@ -3,10 +3,10 @@
 import array
 import io
 import math
-import os
-import subprocess
 import wave
 from pathlib import Path
+
+from harness import output_of
 
 RATE = 48000
 
@@ -14,8 +14,7 @@ RATE = 48000
 def left_channel(shelf, score):
     Path("shelf").write_text(shelf)
     Path("score").write_text(score)
-    command = [os.environ["PROGRAM"], "score", "--shelf", "shelf", "--audio", "-"]
-    output = subprocess.run(command, check=True, capture_output=True).stdout
+    output = output_of("score --shelf shelf --audio -")
     with wave.open(io.BytesIO(output)) as audio:
         assert audio.getparams()[:3] == (2, 2, RATE)
         assert len(output) == 44 + 4 * audio.getnframes(), "the report leaked into the audio"

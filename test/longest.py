@@ -1,15 +1,16 @@
 #!/usr/bin/env python3
 """Plays the longest score that's allowed, and checks that all of its audio and its chart arrive."""
-import os
 import struct
 import subprocess
 from pathlib import Path
 from xml.etree import ElementTree
 
+from harness import PROGRAM
+
 FOUR_SECONDS = "tune: ff B3:1 D4 F#4 B4 A4:4\nbass: B1:2 F#2 D2 A2\n"
 Path("score").write_text(FOUR_SECONDS * (6 * 3600 // 4))
 
-command = [os.environ["PROGRAM"], "score", "--audio", "-", "--chart", "chart.svg"]
+command = [PROGRAM, "score", "--audio", "-", "--chart", "chart.svg"]
 with open("report", "wb") as report:
     process = subprocess.Popen(command, stdout=subprocess.PIPE, stderr=report)
     header = process.stdout.read(44)

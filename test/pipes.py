@@ -1,67 +1,69 @@
 #!/usr/bin/env python3
-"""Checks that any of the built program's files may be a pipe, and that no name lets one be overwritten."""
+"""Checks that any of the built program's files may be a pipe, and an output may be standard output."""
 import itertools
-import os
-import subprocess
 from pathlib import Path
 
-INPUTS = {
-    "score": b"tempo 60\ntune: p A3 C2\n" + b"# This won't fit in a pipe at once.\n" * 3000,
-    "shelf": b"low scanner C2 C3 3500 60\nhigh floppy A3 A4 300 30\n",
-    "arrange": b"tune +2\n",
-}
-OUTPUTS = ["audio", "chart"]
-PLAIN = {role: role for role in [*INPUTS, *OUTPUTS]}
+from harness import (
+    ROLES, expect_none_wrong, output_of, pipe, run, run_into_stdout, run_with_five_files, stdout_names,
+)
+
+REPORT = """\
+motor  notes  seeks  clicks  head position
+low        1      0       0  ▁▁▁▁▁▁▁▁▁▁▁▁▁▁▁▁▁▁▁▁▁▁▁▁▁▁▁▁▁▁▁▁▁▁▁▁▁▁▁▁▁▁▁▁
+mid        0      0       0  ▁▁▁▁▁▁▁▁▁▁▁▁▁▁▁▁▁▁▁▁▁▁▁▁▁▁▁▁▁▁▁▁▁▁▁▁▁▁▁▁▁▁▁▁
+high       1      0       0  ▁▁▂▂▂▂▃▃▃▃▄▄▄▄▅▅▅▅▅▆▆▆▆▆▆▆▆▆▆▆▆▆▆▆▆▆▆▆▆▆▆▆▆▆
+
+Played 2 of 2 notes in 0:02.00.
+"""
+
+ARRANGED_REPORT = """\
+motor  notes  seeks  clicks  head position
+low        1      0       0  ▁▁▁▁▁▁▁▁▁▁▁▁▁▁▁▁▁▁▁▁▁▁▁▁▁▁▁▁▁▁▁▁▁▁▁▁▁▁▁▁▁▁▁▁
+mid        0      0       0  ▁▁▁▁▁▁▁▁▁▁▁▁▁▁▁▁▁▁▁▁▁▁▁▁▁▁▁▁▁▁▁▁▁▁▁▁▁▁▁▁▁▁▁▁
+high       1      0       0  ▁▂▂▂▂▃▃▃▃▄▄▄▄▅▅▅▅▆▆▆▇▇▇▇▇▇▇▇▇▇▇▇▇▇▇▇▇▇▇▇▇▇▇▇
+
+part  notes  dropped  folded  cut  left out
+tune      2        0       0    0         0
+
+Played 2 of 2 notes in 0:02.00.
+"""
 
 
-def run(names, setup="", redirections=""):
-    """Gives each file under that name, in bash. Returns the exit code, both streams and the files."""
-    for role in OUTPUTS:
-        Path(role).unlink(missing_ok=True)
-    for role, contents in INPUTS.items():
-        Path(role).write_bytes(contents)
-    words = [name if role == "score" else f"--{role} {name}" for role, name in names.items()]
-    command = f"{setup}\n$PROGRAM {' '.join(words)} {redirections}"
-
-    # The readers of pipes share standard error, so this waits for them too.
-    done = subprocess.run(["bash", "-c", command], capture_output=True, timeout=60)
-    files = {role: Path(role).read_bytes() for role in PLAIN if Path(role).exists()}
-    return done.returncode, done.stdout, done.stderr, files
+def piped_in():
+    """The simulated machine has no /dev/fd/0, so these can't be in src/command/."""
+    song = b"tempo 60\ntune: p A3 C2\n"
+    Path("song").write_bytes(song)
+    Path("trio").write_text("low scanner C2 C3 3500 60\nmid printer D3 G3 960 50\nhigh floppy A3 A4 300 30\n")
+    for arguments, stdin, report in [
+        ("/dev/fd/0 --audio out.wav", song, REPORT),
+        ("song --arrange /dev/fd/0 --chart out.svg", b"tune +2\n", ARRANGED_REPORT),
+    ]:
+        if run(f"{arguments} --shelf trio", stdin) != (0, report.encode(), b""):
+            yield arguments
 
 
-def pipe(role):
-    return f"<(cat {role})" if role in INPUTS else f">(cat > {role})"
+def every_mix_of_pipes():
+    plain = result, files = run_with_five_files({})
+    assert result.exit_code == 0 and len(files) == 5
+    for count in range(1, 6):
+        for roles in itertools.combinations(ROLES, count):
+            if run_with_five_files({role: pipe(role) for role in roles}) != plain:
+                yield f"{roles} as pipes"
+
+    for role, name in itertools.product(ROLES, ["/dev/fd/0", "/dev/stdin", "/proc/self/fd/0"]):
+        if run_with_five_files({role: name}, f"0{pipe(role)[0]} {pipe(role)}") != plain:
+            yield f"{role} as {name}"
 
 
-whole = run(PLAIN)
-assert whole[0] == 0 and len(whole[3]) == 5
-wrong = []
+def standard_output_under_any_name():
+    """It gets the output and nothing else, and the report goes to standard error."""
+    Path("song").write_text("a: C4")
+    report = output_of("song")
+    for option, is_file in itertools.product(["--audio", "--chart"], [False, True]):
+        whole = output_of(f"song {option} -")
+        for name in stdout_names(is_file):
+            if run_into_stdout(f"song {option} {name}", is_file) != (0, whole, report):
+                yield f"{option} {name}"
 
-for count in range(1, 6):
-    for roles in itertools.combinations(PLAIN, count):
-        if run(PLAIN | {role: pipe(role) for role in roles}) != whole:
-            wrong.append(f"{roles} as pipes")
 
-for role, name in itertools.product(PLAIN, ["/dev/fd/0", "/dev/stdin", "/proc/self/fd/0"]):
-    if run(PLAIN | {role: name}, redirections=f"0{pipe(role)[0]} {pipe(role)}") != whole:
-        wrong.append(f"{role} as {name}")
-
-# Descriptors 7 and 8 lead to one file or pipe, which an output shares with another of the five.
-for victim, output in itertools.product(PLAIN, OUTPUTS):
-    if victim == output:
-        continue
-    links = f"echo -n >> {victim}; ln -f {victim} hard; ln -sf {victim} soft"
-    names = [victim, "hard", "soft", "/dev/fd/7"]
-    cases = [
-        (first, second, f"7< {victim} 8<> {victim}" + f" 1<> {victim}" * (second == "-"))
-        for first, second in itertools.product(names, names + ["/dev/fd/8", "-"])
-    ]
-    for second in ["/dev/fd/7", "/dev/fd/8", "/proc/self/fd/7"]:
-        cases.append(("/dev/fd/7", second, f"7{pipe(victim)[0]} {pipe(victim)} 8>&7"))
-    for first, second, redirections in cases:
-        exit_code, _, error, files = run(PLAIN | {victim: first, output: second}, links, redirections)
-        is_refused = exit_code == 2 and (b"would overwrite" in error or b"can't both" in error)
-        if not is_refused or files != {victim: b""} | INPUTS:
-            wrong.append(f"{victim} as {first} and {output} as {second}, with {redirections}")
-
-assert not wrong, f"{len(wrong)} commands went wrong:\n" + "\n".join(wrong)
+expect_none_wrong(piped_in, every_mix_of_pipes, standard_output_under_any_name)
