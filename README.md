@@ -1,12 +1,12 @@
 # Disk Drive Orchestra
 
-Plays a score on the stepper motors of simulated floppy drives, disc drives, printers and scanners. It writes the sound as a WAV file, and charts every head's position on the terminal and as an SVG.
+Disk Drive Orchestra is a command that plays music on the stepper motors of simulated floppy drives, disc drives, printers and scanners. A motor sings by stepping its head along a track, and it clicks whenever the head has to reverse. You give the program a MIDI file or a score in plain text, and it shares the notes among the motors so that no head runs off its track and long notes are seldom broken by a click. It writes the sound as a WAV file, and charts every head's position.
 
-    stet build -o tmp/orchestra
-    tmp/orchestra scores/mountain-king.score --audio tmp/king.wav --chart tmp/king.svg
+## Playing a score
+Build the program, and play the demo. Run these commands, and the others on this page, in bash from the top of the project.
 
-That prints:
-
+    $ stet build -o tmp/orchestra
+    $ tmp/orchestra scores/mountain-king.score --audio tmp/king.wav --chart tmp/king.svg
     motor       notes  seeks  clicks  head position
     floppy-a       67      7      14  ▁▂▅▆▇▄▃▇▂▃▆▇▅▃▂▅▇▇▇▇▆▄▁▄█▆▃▁▃▇▆▂▃▇▇▅▃▁▁▁▂▄▆█
     floppy-b       29      7      10  ▁▄██▄▂▂▅▅▃▄▆▇▇▇▇▅▄▂▁▁▁▁▄▇▆▆▅▅▅▁▁▂▂▂▃▄▁▁▁▁▁▁▁
@@ -21,6 +21,17 @@ That prints:
 
     Played 236 of 236 notes in 0:34.07.
 
+You can now listen to tmp/king.wav, and open tmp/king.svg in a browser. The report has a line for each motor. A *seek* is a quiet run that an idle head makes while the music is loud, to win back room on its track.
+
+A MIDI file is played in the same way. This one is played on a *shelf* of just two motors, in place of the standard ten:
+
+    $ tmp/orchestra scores/ode-to-joy.mid --shelf scores/two-floppies.shelf --audio tmp/ode.wav
+    motor  notes  seeks  clicks  head position
+    left      19      0      34  ▅▇▁▄▃▇▆▃█▅▂▆█▂▇▅▂▄▇▅▂▃▇▅▂▇▅▂▄▇▅▂▃▇▅▂▇▅▂▄▇▁▇▃
+    right     27      0      56  ▅█▃▇▅▇▇▄▅▂▃█▄▃▃▇▇▃▃▇▄▂▆▆▄▂▂▂▂▄█▅▂▆█▄▂▆▆▁▃▃▅▇
+
+    Played 46 of 46 notes in 0:16.00.
+
 | Option | What it does |
 |-|-|
 | `--audio FILE` | Writes 48 kHz stereo. With `-` it goes to standard output, and the report to standard error. |
@@ -30,9 +41,7 @@ That prints:
 | `--cues` | Lists what each motor does, and when. |
 | `--parts` | Lists the score's parts, and plays nothing. It takes no other option. |
 
-Any of the files may be a pipe, as in `--arrange <(echo 'tune @flatbed')` or `--audio >(wc -c)`.
-
-It exits with 1 for a mistake in a score, a shelf or an arrangement, and with 2 for a bad command line or a file that can't be read or written. A note that no motor can take is listed in the report, and isn't an error.
+Any of the files may be a pipe. The program exits with 1 for a mistake in a score, a shelf or an arrangement, and with 2 for a bad command line or a file that can't be read or written. A note that no motor can take is listed in the report, and isn't an error.
 
 ## Scores
 A score is a MIDI file, or text like this. It may last up to six hours, which nearly fills a WAV file.
@@ -47,7 +56,7 @@ A score is a MIDI file, or text like this. It may last up to six hours, which ne
 - `:1/2` is a length in beats. The dynamics are `pp p mp mf f ff`. A part keeps both until it changes them, and starts with one beat and `mf`.
 - `tempo` gives the beats in a minute, which start at 120. It begins a new section, where all the parts start together once the longest has finished.
 
-If a MIDI note's release is missing, the next release of that key in its track and channel ends it instead. So every later note of that key is drawn out to the following one's release, and the last sounds to the end of the score. Arranging the part with `mono` ends each of them where the part's next note begins.
+A MIDI file has a part for each track and channel with pitched notes. If a note's release is missing, the next release of that key in its track and channel ends it instead. So every later note of that key is drawn out to the following one's release, and the last sounds to the end of the score. Arranging the part with `mono` ends each of them where the part's next note begins.
 
 ## Shelves
 A shelf has a line for each motor. The kind is `floppy`, `disc`, `printer` or `scanner`, and sets its tone. The travel is in steps, and the click is a loudness from 0 to 100.
@@ -55,28 +64,28 @@ A shelf has a line for each motor. The kind is `floppy`, `disc`, `printer` or `s
     # name  kind    lowest  highest  travel  click
     left    floppy  C1      A4       80      40
 
-To see how two drives cope:
-
-    tmp/orchestra scores/mountain-king.score --shelf scores/two-floppies.shelf --cues
-
 ## Arrangements
-Those two drives play only 98 of the song's 236 notes, and lose 73 of the tune's 107. An arrangement says what matters, without editing the song. Start from the list of its parts, which is itself an arrangement:
+Two floppy drives can play only 98 of the demo's 236 notes, and they lose 73 of the tune's 107. An *arrangement* says what matters, without editing the song. Start from the list of its parts, which is itself an arrangement:
 
     $ tmp/orchestra scores/mountain-king.score --parts
     horn # 44 notes, B2 to B4
     tune # 107 notes, B2 to C#6
     bass # 85 notes, F#1 to B2
 
-A MIDI file has a part for each track and channel with pitched notes, listed as in `t2c1 # 720 notes, C4 to E5, Melody`. Put the lines in order of importance, and add words to them, as in [scores/mountain-king.arrangement](scores/mountain-king.arrangement):
+    $ tmp/orchestra scores/ode-to-joy.mid --parts
+    t2c1 # 30 notes, C4 to G4, Melody
+    t3c2 # 16 notes, C2 to C3, Bass
+
+Put the lines in order of importance, and add words to them, as in [scores/mountain-king.arrangement](scores/mountain-king.arrangement):
 
     tune fold
     bass mono +12
     horn mono
 
-Now the whole tune is played:
+Now the whole tune is played. The `grep` hides the report's line for each note that's left out.
 
     $ tmp/orchestra scores/mountain-king.score --shelf scores/two-floppies.shelf \
-        --arrange scores/mountain-king.arrangement
+        --arrange scores/mountain-king.arrangement | grep -v '^Left out'
     motor  notes  seeks  clicks  head position
     left     102      0     110  ▃▄▇▆▇▃▄▇▂▆▅▅▇▅▅▆▅▅▆▁▅▄▁▃▇▆▃▂▄▇▅▇▅▃▄▆▇▇▄▁▇▁▇▄
     right     88      0     120  ▁▆▄▁▅▆▃▁▆▇▇▆▅▄▆▄▆▄▃▁▄▂▄▂▇▄▅▇▇▂▄▄▄▅█▂▇▂▅▆▅▆▁▇
@@ -86,8 +95,6 @@ Now the whole tune is played:
     bass     85        4       0    0         0
     horn     44       24       0    0        18
 
-    Left out F#4 of horn at 0:09.31: every motor that reaches it is busy.
-    …
     Played 190 of 208 notes in 0:34.07.
 
 The words may be written in any order, and apply in this one. The score keeps its length.
@@ -105,62 +112,57 @@ The first line's part ranks highest, and parts that aren't named share the lowes
 The report has a line for each cut, such as `Cut C3 of pad at 0:01.00, for tune.` Its last line counts the arranged notes, and cut ones as played.
 
 ### Naming a motor
-A part usually wanders among the motors, and its tone and its place in the stereo picture go with it. To keep it on one, add `@` and a name from the shelf in use. With this line, the standard shelf's flatbed sings all 107 notes of the demo's tune:
+A part usually wanders among the motors, and its tone and its place in the stereo picture go with it. To keep it on one, add `@` and a name from the shelf in use. Here the standard shelf's flatbed sings all 107 notes of the demo's tune:
 
-    tune @flatbed
+    $ tmp/orchestra scores/mountain-king.score --arrange <(echo 'tune @flatbed') | grep flatbed
+    flatbed       107      0       3  ▁▁▁▂▂▂▂▃▃▃▄▄▄▅▅▅▆▆▇▇▇██▇▆▆▅▅▄▃▂▁▂▄▅▆▇▆▄▃▂▂▂▂
 
-- When its turn comes, each note goes to that motor if it's free and reaches the note, even if a later note has no other.
-- **A long note is the exception.** One of half a second or more passes over the named motor if another free one fits it better: with no reversal where the named one would make one, or with just a turn as it begins where the named one would reverse in the middle. So a motor with a long travel holds a tune best.
-- Otherwise the note is placed like any other: on another free motor, by a cut, or not at all. The name plays no part in what's cut, and `fold` still goes by the whole shelf.
-- The motor isn't reserved. Other parts use it too, and several may name it.
+Each note goes to that motor if it's free and reaches the note, even if a later note has no other. The exception is a *long* note, of half a second or more, which goes to another free motor if that plays it more cleanly. So a motor with a long travel holds a tune best.
+
+A note that can't have its named motor is placed like any other. The name plays no part in what's cut, and `fold` still goes by the whole shelf. The motor isn't reserved, so other parts use it too, and several may name it.
 
 A name that isn't on the shelf, a bare `@` or two motors on one line is a mistake, even for a muted part.
 
 ## How it works
-Any arrangement is carried out first (arrangement and arranger, in src/), and its notes are then the score.
+The command is in src/main.stet, and the other modules that are named here are beside it. It reads the files and carries out any arrangement (arrangement and arranger). Then there are four stages.
 
-1. **Assigning** (planner, seating, lookahead, cutting and schedule). A long note, of half a second or more, may only go to the free motors that fit it best. A note takes its named motor, if that's among those allowed. Failing that, a note in a chord leaves alone those that the rest of the chord needs, if it has a choice. Among the motors allowed, the planner rehearses the next eight notes, up to two seconds ahead, and takes the one that leads to the fewest lost notes and then the fewest reversals.
-2. **Repositioning** (seeking). In a loud passage, where the music is as loud as a fortissimo note for a tenth of a second or more, an idle head that's short of room runs to the nearer end of its track, and gets its click over with. On the way it quietly doubles a note of the chord.
-3. **Stepping** (timer, phase and head). One loop drives every motor from a 32-bit phase accumulator, at 48,000 ticks a second. Each carry is a step, and the loop leaps over the ticks that have none.
-4. **Sounding** (timbre and mixer). Each step adds a small knock to the mix, and each reversal a click. As a note begins or changes in loudness, it rings as if it had always been held at that level, so it doesn't pop.
+1. **It assigns the notes** (planner, seating, lookahead, cutting and schedule). A long note may only go to the free motors that fit it best, which are those with room for it ahead, or else those that have room after turning round. A note takes its named motor, if that's among those allowed. Failing that, it leaves alone the motors that the rest of its chord needs, if it has a choice. Among those that remain, the planner rehearses the next eight notes, up to two seconds ahead, and takes the motor that leads to the fewest lost notes and then the fewest reversals.
+2. **It repositions idle heads** (passages and seeking). In a *loud passage*, the music is as loud as a fortissimo note for a tenth of a second or more. There an idle head that's short of room runs to the nearer end of its track, and gets its click over with. On the way it quietly doubles a note of the chord. If it reaches none of them, in any octave, it seeks at its highest pitch.
+3. **It steps the motors** (timer, phase and head). One loop drives every motor from a 32-bit phase accumulator, at 48,000 ticks a second. Each carry is a step, and the loop leaps over the ticks that have none.
+4. **It makes the sound** (timbre and mixer). Each step adds a small knock to the mix, and each reversal a click. As a note begins or changes in loudness, it rings as if it had always been held at that level, so it doesn't pop.
 
-On one core, six hours of six-part music (389,000 notes) took about 6 seconds and 90 MB.
+On one core, six hours of six-part music (389,000 notes) took about 6 seconds and 90 MB. [NOTES.md](NOTES.md) has the finer rules and the program's limits.
 
 ## What's proved
-These hold for any motors and notes, from the point where they've been read to the steps that the heads take. Reading the files is only tested, and so is turning the results into the audio, the chart and the report. [src/rules.stet](src/rules.stet) states the rules, and [src/forecast.stet](src/forecast.stet) the steps that a list of cues calls for.
+`stet prove` proves the following for any motors and notes, from the point where they've been read to the steps that the heads take. [src/rules.stet](src/rules.stet) states the rules, and [src/forecast.stet](src/forecast.stet) the steps that a plan calls for. A motor counts as free unless it's playing a note of the score, so a seek never excuses it.
 
-**The arrangement**
-- In each part, the notes that are kept and those counted as dropped add up to those written. A muted part keeps none, and one that's neither muted nor `mono` keeps as many as were written. That's only a count: that no note is doubled in place of another is only tested.
-- Each note that's kept has its part's rank and named motor, and the start and loudness of one of that part's written notes. Its pitch differs only by the shift and, with `fold`, by whole octaves. Only `mono` changes its end, and only to an earlier one.
-- `mono` keeps a highest note of each chord, and leaves no part overlapping itself. `fold` finds the nearest octave that's reached, downward on a tie. That they're applied to every part that asks, the rest of `mono`'s rule, and the count of folded notes are only tested.
+**The motors are safe.** No head is ever beyond its travel. No motor is given two things to do at once, or a pitch outside its range.
 
-**The plan**
+**Long notes are played cleanly where they can be.** A long note has no reversal if any free motor that reaches it has the room ahead. Failing that, it reverses only as it begins, if any has the room behind.
 
-Here a motor is free unless it's playing a note of the score, so a seek never counts as keeping it busy.
-- Even when a note is cut, no motor is given two things to do at once, or a pitch outside the range that the shelf gave it.
-- Every note is either played in full, played and listed as cut, or listed as left out, exactly once. It's left out only if every motor that reaches it is playing another note, whose part ranks at least as high.
-- Notes that start together choose their motors in turn, and a motor that one has taken isn't free for the rest. Of those that are played, the highest part's choose first, and within a rank the longest. That a shorter note never crowds out a longer one of its rank, and that each spares the motors that the rest need, are only tested.
-- A long note, of half a second or more, is played without a reversal if any free motor that reaches it has the room ahead. Failing that, it reverses only as it begins, if any has the room behind. A note that's cut is judged by its uncut length.
-- A note goes to its named motor if that's free and reaches it when its turn comes, unless it's long and goes to one that fits it better. The other rules here hold whatever is named. That a name changes nothing else is only tested.
-- A note is cut only for a higher part's note that no free motor reaches, and which takes over its motor at that moment. Of the notes that could be cut, one of the lowest part is picked. Which of those, and which part the report blames, are only tested.
-- All through a seek, the notes being played are together as loud as a fortissimo note, going by their written dynamics, in a passage that stays so for a tenth of a second or more. The chart is given the whole of each such passage to shade, and nothing else.
+**No note is lost without cause.** Each one is played in full, listed as cut or listed as left out, exactly once. It's left out only if every motor that reaches it is playing a part that ranks at least as high. It's cut only for a higher part's note that no free motor reaches, and only if no lower part could be cut in its place.
 
-**The performance**
-- The plan is made for the shelf and the score that were read, after any arrangement. All of it is performed, on those motors, to its end.
-- The heads take exactly the steps that were planned: each once, in order, on time, and with the planned position and reversal. So the rules above hold of the real steps. The timer never crashes or hangs in taking one.
-- A note's steps begin on its first tick, and keep to its pitch's rate up to its end with no drift. That each rate is the right one for its pitch is only tested.
-- Each step moves one head by exactly one, and no head is ever beyond the travel that the shelf gave its motor.
-- A step is a reversal exactly when the head moves the other way from its last step. For each reversal that they're given, the mixer adds one click and the motor's count of clicks goes up by one, and neither happens for any other step. That they're given every step is only tested. Nothing is proved of how it sounds.
+**Ranks and names are heeded.** Of the played notes that start together, the highest part's choose their motors first, and within a rank the longest. A note goes to its named motor if that's free and reaches it when its turn comes, unless it's long and goes to one that fits it better.
+
+**Seeks are hidden.** A head seeks only in a loud passage, going by the written dynamics of the notes that are played. The chart is given the whole of each passage to shade, and nothing else.
+
+**The heads do just what was planned.** The whole plan is performed, and each step is taken once, on time, and moves one head by one position. A note keeps to its pitch's rate with no drift, and the timer never crashes or hangs in taking a step. Of the steps that the mixer and the report's counts are given, each reversal makes one click, and no other step does.
+
+**An arrangement makes up no notes.** In each part, the numbers kept and dropped add up to the number written. `mute` drops them all, and only `mute` and `mono` drop any. Each note that's kept is a written one with its part's rank and motor, changed only by the shift, by whole octaves with `fold`, or by an earlier end with `mono`. The routine for `mono` keeps a highest note of each chord and leaves no overlap, and the one for `fold` finds the nearest octave that's reached.
 
 ## What's only tested
-- **Reading.** Examples cover the text, MIDI and arrangement readers, including which motor an `@` names. Generated shelves are read back, and so is the list of parts for generated names. Of the readers, it's only proved that a motor's travel is the number on its line.
-- **Arranging.** Generated arrangements are compared with a plain model, note by note.
-- **Choosing.** Each cut in a generated performance is compared with the one that the rule calls for, from where the heads really were. That a cut note counted as sounding is checked on every call. A chord's motors are compared with every other way to share them out, with and without names. That a note is always left one of them is checked on every call. Examples cover the lookahead's choices, and when and where a head seeks, and generated passages check that it seeks in time for a long note, and begins with the note that completes the tenth of a second. A planner that never moved an idle head would pass the proofs.
-- **Timing.** The timer is compared with a plain loop that visits every tick, which also covers the fractions of a tick. Every pitch is checked against equal temperament.
-- **Sound.** A recording is compared with a plain mix of its steps, and its clicks are matched with the heads' changes of direction. The peaks of lone notes and seeks are compared with their held peak, for every pitch and kind of motor, and for generated lengths and loudnesses. The built program's audio is measured for pitch and loudness.
-- **Charts and the report.** Each column of the chart's data is compared with the steps that were taken in it, and each line that's drawn with the cues. Examples cover the rest of the drawing and the report's text.
-- **Files.** The built program is given every mix of pipes and plain files, and an output that's another of its files under various names. It's interrupted all through a run, while slowed almost to a stop, and has to leave each output old or whole.
+`stet test --scripts` runs the tests. Each module's are beside it, the whole command's are in src/command/, and the scripts in test/ try the built program.
 
-Apart from the proofs, generated performances and the demo are audited against the rules in [NOTES.md](NOTES.md), from the steps that were really taken.
+**Reading the files** is tested by examples, and by reading back generated shelves and lists of parts. All that's proved of it is that a motor's travel is the number on its line.
 
-Outside the timer's steps, the heads and the accumulators, indexes and arithmetic may be checked at run time, where a bug would stop the program.
+**The rest of arranging** is compared with a plain model, note by note. That covers which notes `mono` keeps and where it ends them, that none is doubled in place of another, that each part gets the `mono` or `fold` that it asks for, and the count of folded notes.
+
+**How well the planner chooses** is tested, so one that never moved an idle head would still pass the proofs. A chord's motors are compared with every other way to share them out, and each cut with the one that the rule calls for. Examples and generated music cover the lookahead, when and where a head seeks, that a shorter note never crowds out a longer one of its rank, and that a name changes nothing else. Generated performances and the demo are also audited against the rules in NOTES.md, from the steps that were really taken.
+
+**The sound** isn't proved at all, and nor is it proved that the mixer and the report are given every step. Every pitch is checked against equal temperament, the timer against a plain loop that visits every tick, and a recording against a plain mix of its steps. The audio is also measured for pitch, loudness, clicks and pops.
+
+**The chart and the report** are tested by examples, including which part is blamed for a cut. Each column and line of a generated chart is compared with the steps and the cues.
+
+**The handling of files** is tested on the built program. It's given every mix of pipes and plain files, and outputs that would overwrite another file. It's also interrupted all through a run, and has to leave each output old or whole.
+
+Two things are checked on every call, where a bug would stop the program: that a note which is cut was sounding, and that the rest of a chord leaves each note a motor if any is free for it. Outside the timer's steps, the heads and the accumulators, indexes and arithmetic may be checked in the same way.

@@ -74,6 +74,15 @@ test "a long note turns first on a long track, sooner than be broken on a short 
   })
 }
 
+const ode: [u8] = embed "../../scores/ode-to-joy.mid"
+
+test "all of the sample MIDI file is played" with scenarios {
+  with_tool(() => {
+    write_file("ode", ode)
+    expect run_command("ode").stdout.ends_with("Played 46 of 46 notes in 0:16.00.\n")
+  })
+}
+
 test "a MIDI file is known by its contents, and its drums are reported" with scenarios {
   with_tool(() => {
     write_file("song", file_of(["00 90 3c50  00 99 2450  60 ff2f 00"], format: 0))
