@@ -6,7 +6,7 @@ None.
 ## Rules that always hold
 1. No head ever steps beyond its travel. A travel of 80 allows positions 0 to 80.
 2. Each motor plays at most one note at a time, and no pitch outside its range.
-3. **A long note goes to a motor that can finish it without reversing whenever a suitable one is free.** Failing that, it goes to one that only has to turn as it begins. It takes the best fit even if that motor is the only one that reaches another note, but it never cuts a note to get a better one. A note is long or short by its length after `mono`, and before any cut.
+3. **A long note goes to a motor that can finish it without reversing whenever a suitable one is free.** Failing that, it goes to one that only has to turn as it begins. It takes the best fit even if that motor is the only one that reaches another note, but it never cuts a note to get a better one. A note is judged by its length after `mono`, and before any cut.
 4. **A note goes to the motor that its part names, if that's free and reaches it when its turn comes, unless the note is long and another free motor fits it better.** Such a note chooses as if it had no name. If no free motor has the room for it in either direction, it stays on the named one. A name counts only on its own note's turn, so earlier notes, the lookahead and seeks take no notice of it, and the rest of the chord share out the motors that are left.
 5. Every written note is played as arranged (on time, in tune and in full), or else counted as dropped, cut or left out. One that `mono` shortens counts as neither dropped nor cut.
 6. No note is left out while a motor that reaches it is free or playing a lower part, and none is cut except for a higher part. A motor counts as busy until the very note that takes it has its turn.

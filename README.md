@@ -59,7 +59,7 @@ A score is a MIDI file, or text like this. It may last up to six hours, which ne
 A MIDI file has a part for each track and channel with pitched notes. If a note's release is missing, the next release of that key in its track and channel ends it instead. So every later note of that key is drawn out to the following one's release, and the last sounds to the end of the score. Arranging the part with `mono` ends each of them where the part's next note begins.
 
 ## Shelves
-A shelf has a line for each motor. The kind is `floppy`, `disc`, `printer` or `scanner`, and sets its tone. The travel is in steps, and the click is a loudness from 0 to 100.
+A shelf has a line for each motor. The kind is `floppy`, `disc`, `printer` or `scanner`, and sets its tone. The travel is the length of its track, in steps, and the click is a loudness from 0 to 100.
 
     # name  kind    lowest  highest  travel  click
     left    floppy  C1      A4       80      40
@@ -117,7 +117,7 @@ A part usually wanders among the motors, and its tone and its place in the stere
     $ tmp/orchestra scores/mountain-king.score --arrange <(echo 'tune @flatbed') | grep flatbed
     flatbed       107      0       3  ▁▁▁▂▂▂▂▃▃▃▄▄▄▅▅▅▆▆▇▇▇██▇▆▆▅▅▄▃▂▁▂▄▅▆▇▆▄▃▂▂▂▂
 
-Each note goes to that motor if it's free and reaches the note, even if a later note has no other. The exception is a *long* note, of half a second or more, which goes to another free motor if that plays it more cleanly. So a motor with a long travel holds a tune best.
+Each note goes to that motor if it's free and reaches the note, even if a later note has no other. The exception is a *long* note, of half a second or more, which goes to another free motor that fits it better: with no reversal where the named one would make one, or with just a turn as it begins where the named one would reverse in the middle. So a motor with a long travel holds a tune best.
 
 A note that can't have its named motor is placed like any other. The name plays no part in what's cut, and `fold` still goes by the whole shelf. The motor isn't reserved, so other parts use it too, and several may name it.
 
@@ -138,7 +138,7 @@ On one core, six hours of six-part music (389,000 notes) took about 6 seconds an
 
 **The motors are safe.** No head is ever beyond its travel. No motor is given two things to do at once, or a pitch outside its range.
 
-**Long notes are played cleanly where they can be.** A long note has no reversal if any free motor that reaches it has the room ahead. Failing that, it reverses only as it begins, if any has the room behind.
+**Long notes are played cleanly where they can be.** A long note has no reversal if any free motor that reaches it has the room ahead. Failing that, it reverses only as it begins, if any has the room behind. A note that's cut is judged by its uncut length.
 
 **No note is lost without cause.** Each one is played in full, listed as cut or listed as left out, exactly once. It's left out only if every motor that reaches it is playing a part that ranks at least as high. It's cut only for a higher part's note that no free motor reaches, and only if no lower part could be cut in its place.
 
