@@ -115,7 +115,7 @@ fn play(options: Options, motors: [Motor], score: Score, summarize: fn(Plan) -> 
   is_stdout_taken = is_stdout(options.audio) or is_stdout(options.chart)
   plan = planner.plan(motors, score.notes)
   cues = plan.schedule.cues
-  prove plan.is_over_by(score.end)
+  prove plan.is_over_by(score.end)  // No cue outlasts the score, as `perform` requires.
   trail = perform(motors, cues, score.end, options.audio)
   if options.chart is some(file) {
     refuse_overwrites(options)  // A link that led nowhere may now lead to the audio.
